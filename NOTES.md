@@ -1,0 +1,17 @@
+# Notes
+
+## Open questions
+- **Can a trinket weigh 0 g?** The spec says "whole grams". Opposite a weightless trinket, the pivot
+  would have to be at the very end of the arm, so a weight of 0 is refused.
+- **Is a kilogram a limit?** It's read as the size of the spec's timing example, as is two thousand
+  trinkets. Heavier trinkets and larger drawers are accepted.
+
+## Rules that must always hold
+1. Every trinket in my drawer hangs exactly once, and nothing else does.
+2. Every arm balances exactly: weight times distance is the same on both sides, where a side's
+   weight is all that hangs from it.
+3. Every pivot is between its arm's ends, and something hangs from both ends.
+4. No arm's trinkets could have been split more evenly.
+5. A drawer with a mistake in it gets a message and no plan. No line is skipped or guessed at.
+6. Two thousand trinkets of up to a kilogram take a second or two at most, without a copy of the bit
+   vector for each trinket.
