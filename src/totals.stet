@@ -1,0 +1,86 @@
+// Finds every total that some of a group's weights add up to, with one long bit vector.
+//
+// Bit t is set if a subset weighs t. At first only bit 0 is, for the empty subset. A new weight may
+// be left out or added, so the vector is shifted up by that weight and ORed back into itself.
+
+const word_bits = 64
+const block_words = 8  // Two AVX2 vectors.
+
+pub type Grams = Int where it >= 1
+
+// Only the totals from 0 to `limit` are known. The words stop early if no subset gets that far.
+pub type Totals { words: List<u64>, pub readonly limit: Int } where words.size > 0 and limit >= 0
+
+pub fn Totals.new(weights: [Grams], limit: Int) -> Totals {
+  require limit >= 0
+
+  // A weight over the limit is in no total that matters, so it takes neither room nor time. Going
+  // from light to heavy keeps the part of the vector that's in use short for as long as possible.
+  usable = weights.filter(weight => weight <= limit).sorted()
+  top = min(usable.sum(), limit)
+  var words = List.filled(top / word_bits + 1, u64(0)), reach = 0
+  words[0] = 1
+  for weight in usable {
+    reach = min(reach + weight, top)
+    or_shifted(edit words[..reach / word_bits + 1], weight)
+  }
+
+  Totals { words, limit }
+}
+
+pub fn Totals.has(self, total: Int) -> Bool {
+  require 0 <= total <= @limit
+
+  index = total / word_bits
+  index < @words.size and (@words[index] >> (total % word_bits)) & 1 == 1
+}
+
+// Returns the largest total that's at most `ceiling`. There always is one, since 0 is a total.
+pub fn Totals.largest_up_to(self, ceiling: Int) -> Int {
+  require 0 <= ceiling <= @limit
+
+  last_bit = min(ceiling, @words.size * word_bits - 1)
+  var index = last_bit / word_bits
+  var word = @words[index] & (u64.max_value() >> (word_bits - 1 - last_bit % word_bits))
+  while word == 0 {
+    index -= 1
+    word = @words[index]
+  }
+
+  index * word_bits + word.bit_width() - 1
+}
+
+// Does `words |= words << distance` in place, and drops the bits that pass the end. It has to go
+// from the top down, so that each word is read before it's changed, or a weight would be used
+// twice.
+simd fn or_shifted(edit words: [u64], distance: Grams) {
+  require distance / word_bits < words.size
+
+  whole = distance / word_bits
+  bits = distance % word_bits
+  var end = words.size
+  while end - block_words > whole {
+    end -= block_words
+
+    // A short shift reads from the block that it changes, so all of the loads come first.
+    source = words[end - whole - 1..end - whole + block_words]
+    var block = [u64(0); block_words]
+    for k in 0..block_words { block[k] = shifted(source[k + 1], source[k], bits) }
+    edit target = words[end..end + block_words]
+    for k in 0..block_words { target[k] |= block[k] }
+  }
+
+  for i in reverse whole + 1..end {
+    words[i] |= shifted(words[i - whole], words[i - whole - 1], bits)
+  }
+
+  words[whole] |= shifted(words[0], 0, bits)
+}
+
+// Shifts a word up, and fills the gap from the word below it. That one moves in two steps, because
+// one shift can't be by 64.
+inline fn shifted(word: u64, below: u64, bits: Int) -> u64 {
+  require 0 <= bits < word_bits
+
+  (word <<% bits) | ((below >> 1) >> (word_bits - 1 - bits))
+}
