@@ -1,0 +1,55 @@
+import random
+import ./plain { SmallGroup }
+
+// Returns how much heavier the side that wasn't chosen is.
+fn difference(weights: [Int]) -> Int {
+  chosen = lighter_side(weights.map(weight => Grams(weight)))
+  var total = 0
+  for i, weight in weights {
+    total += if chosen[i] { -weight } else { weight }
+  }
+
+  total
+}
+
+test "it finds the split that dealing out the heaviest first would miss" {
+  expect lighter_side([8, 7, 6, 5, 4]) == [true, true, false, false, false]
+}
+
+test "a trinket that outweighs the rest hangs alone, however heavy it is" {
+  expect lighter_side([3, 1 << 62, 4]) == [true, false, true]
+}
+
+test "a split is as even as the best of all subsets" (group: SmallGroup) {
+  weights = group.map(weight => Int(weight))
+  expect difference(weights) == plain.least_difference(weights)
+}
+
+test "so is the split of any four weights of up to 6 g" {
+  for code in 0..6.pow(4) {
+    weights = List.filled_by(4, i => code / 6.pow(i) % 6 + 1)
+    expect difference(weights) == plain.least_difference(weights)
+  }
+}
+
+// Few of these can be split evenly, so the best total is far from half.
+test "so is the split of a few heavy weights" (seed: u16) {
+  var rng = random.new(seed)
+  weights = List.filled_by(rng.between(2, 8), _ => rng.between(1, 20_000))
+  expect difference(weights) == plain.least_difference(weights)
+}
+
+test "a large group with an even split hidden in it is split evenly" (seed: u16) {
+  var rng = random.new(seed), weights = List<Int>()
+  for _ in 0..20 {
+    (a, b) = (rng.between(1, 500), rng.between(1, 500))
+    weights.extend([a, b, a + b])
+  }
+
+  rng.shuffle(edit weights)
+  expect difference(weights) == 0
+}
+
+test "an odd number of equal weights leaves one over" {
+  expect difference(List.filled(101, 64)) == 64
+}
