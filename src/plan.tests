@@ -1,0 +1,33 @@
+import ./mobile { Trinket }
+
+fn plan_of(trinkets: [(Str, Int)]) -> Text {
+  draw(mobile.design(trinkets.map(((name, grams)) => Trinket { name, grams })))
+}
+
+test "arms hang from both ends of an arm" {
+  expect plan_of([("key", 30), ("shell", 24), ("bell", 41), ("bead", 3), ("cork", 9)]) == """
+    5 trinkets, 107 g in all.
+    Each ┬ is an arm, with its left end listed first. Its pivot is measured from the
+    left end, and is followed by weight × distance for each side.
+
+    ┬ pivot at 54/107 (50.5%): 53 g × 54 = 54 g × 53
+    ├─┬ pivot at 41/53 (77.4%): 12 g × 41 = 41 g × 12
+    │ ├─┬ pivot at 3/4 (75.0%): 3 g × 3 = 9 g × 1
+    │ │ ├── bead: 3 g
+    │ │ └── cork: 9 g
+    │ └── bell: 41 g
+    └─┬ pivot at 5/9 (55.6%): 24 g × 5 = 30 g × 4
+      ├── shell: 24 g
+      └── key: 30 g
+
+    """
+}
+
+test "one trinket has no arm" {
+  expect plan_of([("key", 30)]) == "One trinket needs no arm.\n\n─ key: 30 g\n"
+}
+
+test "the fraction stays exact when the percentage can't" {
+  expect plan_of([("bead", 1), ("moon", Int.max_value() - 1)])
+    .contains("pivot at 9223372036854775806/9223372036854775807 (100.0%)")
+}
