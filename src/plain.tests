@@ -8,7 +8,10 @@ pub fn least_difference(weights: [Int]) -> Int {
   var least = weights.sum()
   for subset in 0..1 << weights.size {
     var difference = 0
-    for i, weight in weights { difference += if (subset >> i) & 1 == 1 { weight } else { -weight } }
+    for i, weight in weights {
+      difference += if (subset >> i) & 1 == 1 { weight } else { -weight }
+    }
+
     least = min(least, difference.abs())
   }
 
