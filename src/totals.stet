@@ -2,9 +2,9 @@
 //
 // Bit t is set if a subset weighs t. At first only bit 0 is, for the empty subset. A new weight may
 // be left out or added, so the vector is shifted up by that weight and ORed back into itself.
+import cpu/simd512
 
 const word_bits = 64
-const block_words = 8  // Two AVX2 vectors.
 
 pub type Grams = Int where it >= 1
 
@@ -56,21 +56,10 @@ pub fn Totals.largest_up_to(self, ceiling: Int) -> Int {
 simd fn or_shifted(edit words: [u64], distance: Grams) {
   require distance / word_bits < words.size
 
+  simd512.enable()
   whole = distance / word_bits
   bits = distance % word_bits
-  var end = words.size
-  while end - block_words > whole {
-    end -= block_words
-
-    // A short shift reads from the block that it changes, so all of the loads come first.
-    source = words[end - whole - 1..end - whole + block_words]
-    var block = [u64(0); block_words]
-    for k in 0..block_words { block[k] = shifted(source[k + 1], source[k], bits) }
-    edit target = words[end..end + block_words]
-    for k in 0..block_words { target[k] |= block[k] }
-  }
-
-  for i in reverse whole + 1..end {
+  for i in reverse whole + 1..words.size {
     words[i] |= shifted(words[i - whole], words[i - whole - 1], bits)
   }
 

@@ -1,4 +1,4 @@
-// These are heavy enough to fill several blocks of words, and light enough for the plain version.
+// These are heavy enough to fill dozens of words, and light enough for the plain version.
 type SmallGrams = Int where 1 <= it <= 700
 type SmallLimit = Int where 0 <= it <= 3000
 
@@ -36,12 +36,13 @@ test "it finds the same totals as the plain version" (
   expect_plain_totals(weights.map(weight => Grams(weight)), limit)
 }
 
-test "shifts and limits at the edge of a word or a block" {
+test "shifts and limits at the edge of a word, or of eight words" {
   weight = each(1, 63, 64, 65, 128, 511, 512, 513)
   expect_plain_totals([weight, 2, 61, 300, weight, 450, 577], each(575, 576, 1087, 1088, 2500))
 }
 
-// Weights are sorted, so it takes many light ones for a shift to read the block that it changes.
+// Weights are sorted, so it takes many light ones for a shift to read words next to those it
+// changes.
 test "a short shift of a long vector" {
   expect_plain_totals(List.filled(40, Grams(each(37, 64, 101))), 4200)
 }
