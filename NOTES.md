@@ -15,3 +15,13 @@
 5. A drawer with a mistake in it gets a message and no plan. No line is skipped or guessed at.
 6. Two thousand trinkets of up to a kilogram take a second or two at most, without a copy of the bit
    vector for each trinket.
+
+## Other rules
+- The lighter side of an arm hangs on the left. If several splits are equally even, any may be used,
+  but the same drawer always gets the same plan.
+- Two lines with the same name are two trinkets.
+- A drawer has no comments: `#2 pencil: 5` is a trinket. A name may have colons, since the weight
+  follows the last one, but no control characters.
+- Only a drawer's first mistake is reported. An empty drawer is a mistake, and so is a total over
+  2^63 - 1 g.
+- One trinket hangs by itself, with no arm.
