@@ -27,7 +27,7 @@ prints
         ├── tin soldier: 17 g
         └── scallop shell: 24 g
 
-`pivot at 4/7` means that the arm's thread is tied four sevenths of the way from its left end,
+`pivot at 10/11` means that the arm's thread is tied ten elevenths of the way from its left end,
 whatever length you cut it. The fraction is exact, and the percentage is rounded.
 
 ## The drawer
