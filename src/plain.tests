@@ -17,3 +17,79 @@ pub fn least_difference(weights: [Int]) -> Int {
 
   least
 }
+
+// Returns a bit for each total up to `limit`, and makes a new list for each weight.
+fn totals(weights: [Int], limit: Int) -> List<u64> {
+  var words = List.filled(min(limit, weights.filter(w => w <= limit).sum()) / 64 + 1, u64(0))
+  words[0] = 1
+  for weight in weights {
+    var next = copy words
+    for i in weight / 64..words.size {
+      next[i] |= words[i - weight / 64] <<% (weight % 64)
+      if weight % 64 > 0 and i + 1 < words.size {
+        next[i + 1] |= words[i - weight / 64] >> (64 - weight % 64)
+      }
+    }
+
+    words = next
+  }
+
+  words
+}
+
+fn has(words: [u64], total: Int) -> Bool {
+  total / 64 < words.size and (words[total / 64] >> (total % 64)) & 1 == 1
+}
+
+// Says of each weight whether it hangs on the left. Of equally even splits, this is the one that
+// the program has to pick, so that a drawer's plan never changes.
+pub fn lighter_side(weights: [Int]) -> List<Bool> {
+  made = totals(weights, weights.sum() / 2)
+  var target = min(weights.sum() / 2, made.size * 64)
+  while not has(made, target) { target -= 1 }
+  choose(weights, target)
+}
+
+fn choose(weights: [Int], target: Int) -> List<Bool> {
+  rest = weights.sum() - target
+  if target == 0 { return List.filled(weights.size, false) }
+  if rest < target { return choose(weights, rest).map(is_chosen => not is_chosen) }
+
+  (front, back) = (weights[..weights.size / 2], weights[weights.size / 2..])
+  (front_totals, back_totals) = (totals(front, target), totals(back, target))
+  var share = min(target, front_totals.size * 64)
+  while not (has(front_totals, share) and has(back_totals, target - share)) { share -= 1 }
+  choose(front, share) + choose(back, target - share)
+}
+
+// Returns the whole plan for trinkets that are given by name and weight.
+pub fn plan(trinkets: [(Text, Int)]) -> Text {
+  if trinkets.size == 1 { return "One trinket needs no arm.\n\n{branch(trinkets, "")}" }
+
+  """
+    {trinkets.size} trinkets, {trinkets.sum(trinket => trinket.1)} g in all.
+    Each ┬ is an arm, with its left end listed first. Its pivot is measured from the
+    left end, and is followed by weight × distance for each side.
+
+    {branch(trinkets, "")}
+    """
+}
+
+fn branch(trinkets: [(Text, Int)], margin: Str) -> Text {
+  if trinkets is [(name, grams)] { return "─ {name}: {grams} g\n" }
+
+  var left = List<(Text, Int)>(), right = List<(Text, Int)>()
+  for i, goes_left in lighter_side(trinkets.map(trinket => trinket.1)) {
+    if goes_left { left.push(trinkets[i]) } else { right.push(trinkets[i]) }
+  }
+
+  (left_grams, right_grams) = (left.sum(trinket => trinket.1), right.sum(trinket => trinket.1))
+  common = left_grams.gcd(right_grams)
+  (left_distance, right_distance) = (right_grams / common, left_grams / common)
+  length = left_distance + right_distance
+  per_mille = Int(1000).mul_div(left_distance, length, :half_even) else never
+  "┬ pivot at {left_distance}/{length} ({per_mille / 10}.{per_mille % 10}%): "
+    + "{left_grams} g × {left_distance} = {right_grams} g × {right_distance}\n"
+    + "{margin}├─{branch(left, "{margin}│ ")}"
+    + "{margin}└─{branch(right, "{margin}  ")}"
+}

@@ -1,4 +1,6 @@
 import ./mobile { Trinket }
+import ./plain
+import ./shapes { Shape }
 
 fn plan_of(trinkets: [(Str, Int)]) -> Text {
   draw(mobile.design(trinkets.map(((name, grams)) => Trinket { name, grams })))
@@ -30,4 +32,15 @@ test "one trinket has no arm" {
 test "the fraction stays exact when the percentage can't" {
   expect plan_of([("bead", 1), ("moon", Int.max_value() - 1)])
     .contains("pivot at 9223372036854775806/9223372036854775807 (100.0%)")
+}
+
+fn expect_plain_plan(weights: [Int]) {
+  trinkets = List.filled_by(weights.size, i => ("n°{i}{"x".repeat(i * i % 50)}", weights[i]))
+  expect plan_of(trinkets.map(trinket => (trinket.0[..], trinket.1))) == plain.plan(trinkets)
+}
+
+type DrawerSize = Int where 1 <= it <= 50
+
+test "the plan is the plain version's" (shape: Shape, size: DrawerSize, seed: u16) {
+  expect_plain_plan(shapes.weights(shape, size, seed))
 }

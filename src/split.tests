@@ -1,5 +1,6 @@
 import random
 import ./plain { SmallGroup }
+import ./shapes { Shape }
 
 // Returns how much heavier the side that wasn't chosen is.
 fn difference(weights: [Int]) -> Int {
@@ -52,4 +53,18 @@ test "a large group with an even split hidden in it is split evenly" (seed: u16)
 
 test "an odd number of equal weights leaves one over" {
   expect difference(List.filled(101, 64)) == 64
+}
+
+fn expect_plain_split(weights: [Int]) {
+  expect lighter_side(weights.map(weight => Grams(weight))) == plain.lighter_side(weights)
+}
+
+type GroupSize = Int where 2 <= it <= 100
+
+test "it picks the same split as the plain version" (shape: Shape, size: GroupSize, seed: u16) {
+  expect_plain_split(shapes.weights(shape, size, seed))
+}
+
+test "it does so for each shape of drawer" {
+  expect_plain_split(shapes.weights(each(Shape.all), each(5, 8, 9, 16, 17, 33, 70), 1))
 }

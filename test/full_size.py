@@ -1,6 +1,7 @@
 #!/usr/bin/env python3
-# Gives the built program, $PROGRAM, drawers of two thousand trinkets, and holds each plan to the
+# Gives the built program, $PROGRAM, drawers of thousands of trinkets, and holds each plan to the
 # rules. It goes only by the printed text, and by the weights that it put in the drawer.
+import hashlib
 import os
 import random
 import re
@@ -46,7 +47,8 @@ def cpu_seconds_of_children():
     return usage.ru_utime + usage.ru_stime
 
 
-def check(title, weights):
+# `digest` is from the plan that the first version of the program printed, which mustn't change.
+def check(title, digest, weights):
     drawer = [(f"trinket {i}", grams) for i, grams in enumerate(weights)]
     text = "".join(f"{name}: {grams}\n" for name, grams in drawer)
     start = cpu_seconds_of_children()
@@ -60,13 +62,17 @@ def check(title, weights):
     lines = iter(tree.splitlines())
     assert sorted(read_branch(lines, "", "")) == sorted(drawer), title
     assert next(lines, None) is None, title
+    assert hashlib.sha256(plan.encode()).hexdigest()[:12] == digest, title
 
 
 rng = random.Random(1)
-check("any weight", [rng.randint(1, 1000) for _ in range(2000)])
-check("heaviest first", sorted((rng.randint(1, 1000) for _ in range(2000)), reverse=True))
-check("a kilogram each", [1000] * 2000)
-check("no even split", [1000] * 1999 + [1])
-check("whole words", [64 * rng.randint(1, 15) for _ in range(2000)])
-check("light beads", [rng.randint(1, 5) for _ in range(2000)])
-check("beads and an anvil", [rng.randint(1, 5) for _ in range(1999)] + [50_000])
+check("any weight", "b1dca872fbfe", [rng.randint(1, 1000) for _ in range(2000)])
+check("heaviest first", "2ff9f9cc8a86", sorted((rng.randint(1, 1000) for _ in range(2000)), reverse=True))
+check("a kilogram each", "8ccac2d9fb0b", [1000] * 2000)
+check("no even split", "b9ecb56247e1", [1000] * 1999 + [1])
+check("whole words", "a3832f96de56", [64 * rng.randint(1, 15) for _ in range(2000)])
+check("light beads", "2552f84ed6f9", [rng.randint(1, 5) for _ in range(2000)])
+check("beads and an anvil", "e9a9bbcfd3ab", [rng.randint(1, 5) for _ in range(1999)] + [50_000])
+check("steps of 5 g", "2ea2a838b5cf", [5 * rng.randint(1, 200) for _ in range(2000)])
+kinds = [rng.randint(1, 1000) for _ in range(12)]
+check("a dozen kinds", "acd51a89809e", [rng.choice(kinds) for _ in range(2000)])
