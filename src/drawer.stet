@@ -3,8 +3,7 @@
 // The weight comes last so that all of it is checked. If it came first, `2 kg anvil` would be read
 // as 2 g. There are no comments, since `#2 pencil: 5` mustn't be left out of the mobile.
 import unicode
-import ./mobile { Trinket }
-import ./totals { Grams }
+import ./trinket { Grams, Trinket }
 
 pub table Problem | message: Str {
   not_utf8        | "the line isn't UTF-8"

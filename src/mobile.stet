@@ -1,8 +1,6 @@
 // Designs a mobile: splits the trinkets down to single pieces, and places each arm's pivot.
 import ./split
-import ./totals { Grams }
-
-pub data Trinket { name: Text, grams: Grams }
+import ./trinket { Grams, Trinket, weigh }
 
 pub type Mobile = piece(Trinket) | arm(left: End, right: End)
 
@@ -17,35 +15,26 @@ pub fn design(trinkets: [Trinket]) -> Mobile {
   require trinkets.size > 0
 
   // Every trinket hangs exactly once, and nothing else does.
-  claim is_permutation(pieces(result), trinkets)
-  claim every_arm_balances(result)
+  tested claim is_permutation(pieces(result), trinkets)
+  tested claim every_arm_balances(result)
 
-  if trinkets is [only] { return :piece(only) }
+  var group = copy trinkets
+  hang(edit group, weigh(trinkets))
+}
 
-  (left, right) = divide(trinkets, split.lighter_side(trinkets.map(trinket => trinket.grams)))
-  left_grams = Grams(left.sum(trinket => trinket.grams))
-  right_grams = Grams(right.sum(trinket => trinket.grams))
+fn hang(edit group: [Trinket], grams: Int) -> Mobile {
+  if group.size == 1 { return :piece(group[0]) }
+
+  (cut, left_grams) = split.lighter_side_first(edit group, grams)
+  right_grams = grams - left_grams
   (left_distance, right_distance) = pivot_distances(left_grams, right_grams)
-  :arm(left: End { load: design(left), grams: left_grams, distance: left_distance }, right: End {
-    load: design(right),
+  left = hang(edit group[..cut], left_grams)
+  right = hang(edit group[cut..], right_grams)
+  :arm(left: End { load: left, grams: left_grams, distance: left_distance }, right: End {
+    load: right,
     grams: right_grams,
     distance: right_distance,
   })
-}
-
-// Each side keeps the trinkets in their order.
-fn divide(trinkets: [Trinket], goes_left: [Bool]) -> (List<Trinket>, List<Trinket>) {
-  require goes_left.size == trinkets.size
-  claim is_permutation(result.0 + result.1, trinkets)
-
-  var left = List<Trinket>(), right = List<Trinket>()
-  for i, trinket in trinkets {
-    invariant is_permutation(left + right, trinkets[..i])
-
-    if goes_left[i] { left.push(trinket) } else { right.push(trinket) }
-  }
-
-  (left, right)
 }
 
 // Returns the left and right distances, in lowest terms. Each is in proportion to the weight on the

@@ -1,6 +1,7 @@
-import ./mobile { Trinket }
+import ./mobile
 import ./plain
 import ./shapes { Shape }
+import ./trinket { Trinket }
 
 fn plan_of(trinkets: [(Str, Int)]) -> Text {
   draw(mobile.design(trinkets.map(((name, grams)) => Trinket { name, grams })))

@@ -1,53 +1,62 @@
-// Splits a group of weights into two sides that are as even as they can be.
-//
-// The bit vector says which totals can be made, but not by whom. To find out without keeping a copy
-// of it for each weight, the group is cut into a front and a back, and each gets a vector of its
-// own. Those show how the total can be shared between the two, and then each is asked for its share
-// in the same way. No more than two vectors exist at a time.
-import ./totals { Grams, Totals }
+// Splits a group of trinkets into two sides that are as even as they can be.
+import ./recover
+import ./totals { Totals }
+import ./trinket { Trinket, weigh }
 
-// Says of each weight whether it's on the lighter side of the most even split. If the sides are
-// equal, it picks one of them.
-pub fn lighter_side(weights: [Grams]) -> List<Bool> {
-  claim result.size == weights.size
+// About this many trinkets can make nearly every total that's close to half of their weight.
+const first_sample = 13
 
-  // The sides add up to the whole, so the total that's nearest to half from below is as near as
-  // any from above.
-  half = weights.sum() / 2
-  target = Totals(weights, half).largest_up_to(half)
-  var chosen = List.filled(weights.size, false)
-  choose(weights, target, edit chosen)
-  chosen
+// Moves the lighter side of the most even split to the start of a group that weighs `grams`, and
+// returns that side's size and weight. Each side keeps its trinkets in their order.
+pub fn lighter_side_first(edit group: [Trinket], grams: Int) -> (Int, Int) {
+  target = best_total(group, grams)
+  size = recover.gather(edit group, grams, target, :start) else panic("no subset makes the total")
+  (size, target)
 }
 
-// Marks a subset that weighs exactly `target`. There has to be one.
-fn choose(weights: [Grams], target: Int, edit chosen: [Bool]) {
-  require chosen.size == weights.size, target >= 0
+// The sides add up to the whole, so the total that's nearest to half from below is as near as any
+// from above.
+fn best_total(group: [Trinket], grams: Int) -> Int {
+  var ceiling = grams / 2
+  if group.size > first_sample {
+    ceiling -= ceiling % common_divisor(group)
 
-  rest = weights.sum() - target
-  if target == 0 {
-    chosen.fill(false)
-  } else if rest < target {
-    // It takes shorter vectors to find the weights that are left out.
-    choose(weights, rest, edit chosen)
-    for edit is_chosen in chosen { is_chosen = not is_chosen }
-  } else {
-    middle = weights.size / 2
-    share = front_share(weights[..middle], weights[middle..], target)
-    choose(weights[..middle], share, edit chosen[..middle])
-    choose(weights[middle..], target - share, edit chosen[middle..])
+    // Nothing can beat the ceiling, so the shifting can stop as soon as it's known to be a total.
+    var sample = first_sample
+    while sample < group.size {
+      gap = gap_for(group[..sample], group[sample..], ceiling)
+      if largest_total(group[..sample], gap) == gap { return ceiling }
+      sample *= 2
+    }
   }
+
+  largest_total(group, ceiling)
 }
 
-// Returns a total of the front that the back can make up to `target`. Taking the largest usually
-// leaves one of them with nearly all of its weights and the other with nearly none, and both of
-// those are quick to choose.
-fn front_share(front: [Grams], back: [Grams], target: Int) -> Int {
-  require target >= 0
+// Takes some of `others` toward `target`, and returns what that leaves for `sample` to make. It
+// stops near half of the sample's weight, where its totals are closest together.
+fn gap_for(sample: [Trinket], others: [Trinket], target: Int) -> Int {
+  aim = weigh(sample) / 2
+  var gap = target
+  for trinket in others {
+    if gap <= aim { break }
+    if trinket.grams <= gap { gap -= trinket.grams }
+  }
 
-  front_totals = Totals(front, target)
-  back_totals = Totals(back, target)
-  var share = front_totals.largest_up_to(target)
-  while not back_totals.has(target - share) { share = front_totals.largest_up_to(share - 1) }
-  share
+  gap
+}
+
+fn largest_total(group: [Trinket], ceiling: Int) -> Int {
+  Totals.of(group, ceiling).largest_up_to(ceiling)
+}
+
+// Every total is a multiple of this.
+fn common_divisor(group: [Trinket]) -> Int {
+  var common: Int = group[0].grams
+  for trinket in group[1..] {
+    if common == 1 { break }
+    common = common.gcd(trinket.grams % common)
+  }
+
+  common
 }

@@ -2,9 +2,21 @@ import random
 import ./plain { SmallGroup }
 import ./shapes { Shape }
 
+// Says of each weight whether it was put on the lighter side, and checks the order of both sides.
+fn lighter_side(weights: [Int]) -> List<Bool> {
+  trinkets = List.filled_by(weights.size, i => Trinket { name: "{i}", grams: weights[i] })
+  var group = copy trinkets
+  (cut, grams) = lighter_side_first(edit group, weights.sum())
+  (left, right) = (group[..cut], group[cut..])
+  expect grams == weigh(left)
+  expect left == trinkets.filter(trinket => left.has(trinket))
+  expect right == trinkets.filter(trinket => not left.has(trinket))
+  trinkets.map(trinket => left.has(trinket))
+}
+
 // Returns how much heavier the side that wasn't chosen is.
 fn difference(weights: [Int]) -> Int {
-  chosen = lighter_side(weights.map(weight => Grams(weight)))
+  chosen = lighter_side(weights)
   var total = 0
   for i, weight in weights {
     total += if chosen[i] { -weight } else { weight }
@@ -56,7 +68,7 @@ test "an odd number of equal weights leaves one over" {
 }
 
 fn expect_plain_split(weights: [Int]) {
-  expect lighter_side(weights.map(weight => Grams(weight))) == plain.lighter_side(weights)
+  expect lighter_side(weights) == plain.lighter_side(weights)
 }
 
 type GroupSize = Int where 2 <= it <= 100

@@ -3,10 +3,9 @@
 // Bit t is set if a subset weighs t. At first only bit 0 is, for the empty subset. A new weight may
 // be left out or added, so the vector is shifted up by that weight and ORed back into itself.
 import cpu/simd512
+import ./trinket { Grams, Trinket }
 
 const word_bits = 64
-
-pub type Grams = Int where it >= 1
 
 // Only the totals from 0 to `limit` are known. The words stop early if no subset gets that far.
 pub type Totals { words: List<u64>, pub readonly limit: Int } where words.size > 0 and limit >= 0
@@ -26,6 +25,10 @@ pub fn Totals.new(weights: [Grams], limit: Int) -> Totals {
   }
 
   Totals { words, limit }
+}
+
+pub fn Totals.of(group: [Trinket], limit: Int) -> Totals {
+  Totals(group.map(trinket => trinket.grams), limit)
 }
 
 pub fn Totals.has(self, total: Int) -> Bool {
@@ -48,6 +51,21 @@ pub fn Totals.largest_up_to(self, ceiling: Int) -> Int {
   }
 
   index * word_bits + word.bit_width() - 1
+}
+
+// Returns the smallest total from `floor` to the limit, if there is one.
+pub fn Totals.smallest_from(self, floor: Int) -> Int? {
+  require floor >= 0
+
+  var index = floor / word_bits
+  var word = (try @words.get(index)) & (u64.max_value() <<% (floor % word_bits))
+  while word == 0 {
+    index += 1
+    word = try @words.get(index)
+  }
+
+  total = index * word_bits + word.trailing_zeros()
+  if total <= @limit { total } else { none }
 }
 
 // Does `words |= words << distance` in place, and drops the bits that pass the end. It has to go

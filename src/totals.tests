@@ -15,11 +15,18 @@ fn plain_totals(weights: [Int], limit: Int) -> List<Bool> {
 
 fn expect_plain_totals(weights: [Grams], limit: Int) {
   totals = Totals(weights, limit)
+  made = plain_totals(weights.map(weight => Int(weight)), limit)
   var largest = 0
-  for total, is_made in plain_totals(weights.map(weight => Int(weight)), limit) {
+  for total, is_made in made {
     if is_made { largest = total }
     expect totals.has(total) == is_made
     expect totals.largest_up_to(total) == largest
+  }
+
+  var smallest: Int? = none
+  for total, is_made in reverse made {
+    if is_made { smallest = total }
+    expect totals.smallest_from(total) == smallest
   }
 }
 

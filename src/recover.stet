@@ -1,0 +1,97 @@
+// Finds the trinkets that make a total.
+//
+// The bit vector says which totals can be made, but not by whom. To find out without keeping a copy
+// of it for each trinket, the group is cut into a front and a back. The front takes the largest
+// share of the total that the back can make up, and then each is asked for its share in the same
+// way. No more than two vectors exist at a time.
+import ./totals { Totals }
+import ./trinket { Trinket, weigh }
+
+// How far below the largest possible share the first search looks, in grams.
+const first_reach = 2048
+
+pub table Place | opposite: Place {
+  start         | :end
+  end           | :start
+}
+
+// Moves a subset that weighs `target` to one end of a group that weighs `grams`. Both it and the
+// rest keep their order. Returns the index where they meet, or none, with nothing moved, if there's
+// no such subset.
+pub fn gather(edit group: [Trinket], grams: Int, target: Int, place: Place) -> Int? {
+  require 0 <= target <= grams
+
+  // It takes shorter vectors to find the trinkets that are left out.
+  if grams - target < target {
+    return gather(edit group, grams, grams - target, place.opposite)
+  }
+
+  if target == 0 {
+    return if place is :start { 0 } else { group.size }
+  }
+
+  if group.size == 1 { return none }
+
+  // The largest share would take all of the front or none of the back, which leaves a small target
+  // in just one of them. In a large group that nearly always works, so it's tried first. The other
+  // one has nothing to move and can't fail, so a failure leaves the group as it was.
+  front_grams = weigh(group[..group.size / 2])
+  if gather_shares(edit group, grams, front_grams, target, min(front_grams, target), place)
+      is some(cut) {
+    return cut
+  }
+
+  share = try front_share(group[..group.size / 2], front_grams, group[group.size / 2..], target)
+  gather_shares(edit group, grams, front_grams, target, share, place)
+}
+
+// Gathers `share` in the front and the rest of `target` in the back, and brings the two together.
+fn gather_shares(
+  edit group: [Trinket],
+  grams: Int,
+  front_grams: Int,
+  target: Int,
+  share: Int,
+  place: Place,
+) -> Int? {
+  middle = group.size / 2
+  front_cut = try gather(edit group[..middle], front_grams, share, place)
+  back_cut = try gather(edit group[middle..], grams - front_grams, target - share, place)
+  group[front_cut..middle + back_cut].rotate_left(middle - front_cut)
+  front_cut + back_cut
+}
+
+// Returns the largest total of the front that the back can make up to `target`, if there is one.
+// It's usually close to the largest possible, so the search starts there and widens.
+fn front_share(front: [Trinket], front_grams: Int, back: [Trinket], target: Int) -> Int? {
+  most = min(front_grams, target)
+  var reach = min(max(first_reach, (front_grams - target).abs()), most)
+  loop {
+    if share_between(front, front_grams, back, target, most - reach, most) is some(share) {
+      return share
+    }
+
+    if reach == most { return none }
+    reach = if reach > most / 4 { most } else { reach * 4 }
+  }
+}
+
+fn share_between(
+  front: [Trinket],
+  front_grams: Int,
+  back: [Trinket],
+  target: Int,
+  least: Int,
+  most: Int,
+) -> Int? {
+  // The front can make a share if it can make what that leaves out, which may be far less.
+  by_left_out = front_grams - least < most
+  front_totals = Totals.of(front, if by_left_out { front_grams - least } else { most })
+  back_totals = Totals.of(back, target - least)
+  var back_share = try back_totals.smallest_from(target - most)
+  loop {
+    share = target - back_share
+    if front_totals.has(if by_left_out { front_grams - share } else { share }) { return share }
+    back_share = try back_totals.smallest_from(back_share + 1)
+  }
+}
