@@ -24,35 +24,38 @@ pub fn Mistake.message(self) -> Text {
   }
 }
 
-pub fn parse(contents: [u8]) -> List<Trinket> {
+// Each name is followed by a newline, which no name can contain. `grams` is the weight of it all.
+pub data Drawer { names: List<u8> = [], trinkets: List<Trinket> = [], grams: Int = 0 }
+
+pub fn parse(contents: [u8]) -> Drawer {
   // There's something to hang, and its weight can be added up.
-  claim if succeeds {
-    result.size > 0 and result.sum(trinket => trinket.grams) <= Int.max_value()
+  tested claim if succeeds {
+    result.trinkets.size > 0 and result.trinkets.sum(trinket => trinket.grams) == result.grams
   }
 
   byte_order_mark = "\u{feff}"
   lines = (contents.strip_prefix(byte_order_mark) else contents).split('\n').list()
-  var trinkets = List<Trinket>(), total = 0
+  var drawer = Drawer {}
   for index, line in lines {
-    invariant total == trinkets.sum(trinket => trinket.grams)
-
     if line.trim().is_empty() { continue }
-    trinket = parse_trinket(line) catch problem { fail Mistake.in_line(index + 1, problem) }
-    total = total.checked_add(trinket.grams) else fail Mistake.in_line(index + 1, :too_heavy)
-    trinkets.push(trinket)
+    drawer.add_line(line) catch problem { fail Mistake.in_line(index + 1, problem) }
   }
 
-  if trinkets.is_empty() { fail Mistake.no_trinkets }
-  trinkets
+  if drawer.trinkets.is_empty() { fail Mistake.no_trinkets }
+  drawer
 }
 
-fn parse_trinket(line: [u8]) -> Trinket {
+fn Drawer.add_line(edit self, line: [u8]) {
   text = line.utf8() else fail Problem.not_utf8
   (before, some(after)) = text.cut_last(':') else fail Problem.no_colon
   name = unicode.trim(before)
   if name.is_empty() { fail Problem.no_name }
   if name.char_list().any(c => c.is_unsafe_to_print()) { fail Problem.unprintable }
-  Trinket { name, grams: parse_grams(after) }
+  grams = parse_grams(after)
+  @grams = @grams.checked_add(grams) else fail Problem.too_heavy
+  @trinkets.push(Trinket { name_at: @names.size, grams })
+  @names.extend(name)
+  @names.push('\n')
 }
 
 fn parse_grams(text: Str) -> Grams {

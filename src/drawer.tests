@@ -1,16 +1,24 @@
-const key = Trinket { name: "brass key", grams: 30 }
+const key: (Text, Int) = ("brass key", 30)
+
+// Returns the name and weight of each trinket.
+fn listed(contents: [u8]) -> List<(Text, Int)> {
+  drawer = parse(contents)
+  drawer.trinkets.map(
+    trinket => (drawer.names[trinket.name_at..].cut('\n').0.utf8_lossy(), Int(trinket.grams))
+  )
+}
 
 test "a weight may have a unit, and spaces around it" {
-  expect parse(each("brass key: 30", "brass key:30g", " brass key :\t030 g \n")) == [key]
+  expect listed(each("brass key: 30", "brass key:30g", " brass key :\t030 g \n")) == [key]
 }
 
 test "blank lines, CR LF and a byte-order mark are ignored, and a repeated line isn't" {
-  expect parse("\u{feff}brass key: 30\r\n\r\n  \nbrass key: 30\r\n") == [key, key]
+  expect listed("\u{feff}brass key: 30\r\n\r\n  \nbrass key: 30\r\n") == [key, key]
 }
 
 test "a name can have any printable text" {
   name = each("#2 pencil", "clock, stuck at 10:15", "grelot doré", "鈴", "7")
-  expect parse("{name}: 5") == [Trinket { name, grams: 5 }]
+  expect listed("{name}: 5") == [("{name}", 5)]
 }
 
 test "a weight that isn't whole grams is refused, and not guessed at" {
@@ -28,7 +36,7 @@ test "a mistake is reported with its line, counting blank ones" {
 }
 
 test "the total has to fit in an Int" {
-  expect parse("a: 9223372036854775806\nb: 1").size == 2
+  expect listed("a: 9223372036854775806\nb: 1").size == 2
   expect parse("a: 9223372036854775807\nb: 1") fails :in_line(2, :too_heavy)
   expect parse("a: 9223372036854775808") fails :in_line(1, :too_heavy)
 }
@@ -36,13 +44,13 @@ test "the total has to fit in an Int" {
 test "an empty drawer is refused" { expect parse(each("", "\n \n")) fails :no_trinkets }
 
 test "what's written is read back" (weights: List<u32>) {
-  trinkets = [key] + weights.map(n => Trinket { name: "bead {n}", grams: Int(n) + 1 })
-  expect parse(trinkets.map(trinket => "{trinket.name}: {trinket.grams}\n").join("")) == trinkets
+  trinkets = [key] + weights.map(n => ("bead {n}", Int(n) + 1))
+  expect listed(trinkets.map(((name, grams)) => "{name}: {grams}\n").join("")) == trinkets
 }
 
 test "a damaged drawer is refused, or has a trinket for each line" (position: u8, byte: u8) {
   var contents = copy "clé: 30 g\r\n\nshell: 24\n".bytes
   contents[Int(position) % contents.size] = byte
-  trinkets = parse(contents) catch _ { return }
+  trinkets = listed(contents) catch _ { return }
   expect trinkets.size == contents.split('\n').filter(line => not line.trim().is_empty()).size
 }

@@ -5,7 +5,6 @@ import cli
 import io
 import system
 import ./drawer
-import ./mobile
 import ./plan
 
 // Prints a plan for hanging a drawer of trinkets as a balanced mobile.
@@ -19,11 +18,11 @@ fn main() -> u8 {
   options = cli.read<Options>("mobile") catch e { return cli.report(e) }
   path = if options.file is some(file) { file.path() } else { none }
   contents = io.reader_or_stdin(path).read_all() catch e { return io.report(2, "mobile: {e}") }
-  trinkets = drawer.parse(contents) catch mistake {
+  parsed = drawer.parse(contents) catch mistake {
     return io.report(1, "mobile: {system.unquoted_line(mistake.message())}")
   }
 
-  io.with_stdout(add => add(plan.draw(mobile.design(trinkets)))) catch e {
+  io.with_stdout(add => plan.draw(parsed, add)) catch e {
     return io.report(101, "mobile: the plan is incomplete: {e}")
   }
 

@@ -1,40 +1,32 @@
-// Designs a mobile: splits the trinkets down to single pieces, and places each arm's pivot.
+// Designs a mobile an arm at a time: splits the arm's trinkets, and places its pivot.
 import ./split
 import ./trinket { Grams, Trinket, weigh }
 
-pub type Mobile = piece(Trinket) | arm(left: End, right: End)
+// The trinkets before `cut` hang from the left end, and the rest from the right.
+pub data Arm { cut: Size, left: End, right: End }
 
 // One end of an arm. `grams` is the weight of its whole load, since arms and threads weigh nothing.
-pub data End { load: Mobile, grams: Grams, distance: Distance }
+pub data End { grams: Grams, distance: Distance }
 
 // How far an end is from its pivot, in equal parts of that arm. Only the ratio of an arm's two
 // distances matters, so whole numbers can give it exactly.
 pub type Distance = Int where it >= 1
 
-pub fn design(trinkets: [Trinket]) -> Mobile {
-  require trinkets.size > 0
+// Hangs a group that weighs `grams` from one arm, and puts the left end's trinkets first.
+pub fn hang(edit group: [Trinket], grams: Int) -> Arm {
+  require group.size >= 2
 
-  // Every trinket hangs exactly once, and nothing else does.
-  tested claim is_permutation(pieces(result), trinkets)
-  tested claim every_arm_balances(result)
+  // Every trinket hangs from exactly one end, and nothing else does.
+  tested claim is_permutation(group, old group) and 0 < result.cut < group.size
+  tested claim if grams == weight(old group) { balances(result, group) }
 
-  var group = copy trinkets
-  hang(edit group, weigh(trinkets))
-}
-
-fn hang(edit group: [Trinket], grams: Int) -> Mobile {
-  if group.size == 1 { return :piece(group[0]) }
-
-  (cut, left_grams) = split.lighter_side_first(edit group, grams)
-  right_grams = grams - left_grams
-  (left_distance, right_distance) = pivot_distances(left_grams, right_grams)
-  left = hang(edit group[..cut], left_grams)
-  right = hang(edit group[cut..], right_grams)
-  :arm(left: End { load: left, grams: left_grams, distance: left_distance }, right: End {
-    load: right,
-    grams: right_grams,
-    distance: right_distance,
-  })
+  (cut, lighter) = split.lighter_side_first(edit group, grams)
+  (left_distance, right_distance) = pivot_distances(lighter, grams - lighter)
+  Arm {
+    cut,
+    left: End { grams: lighter, distance: left_distance },
+    right: End { grams: grams - lighter, distance: right_distance },
+  }
 }
 
 // Returns the left and right distances, in lowest terms. Each is in proportion to the weight on the
@@ -46,24 +38,12 @@ fn pivot_distances(left: Grams, right: Grams) -> (Distance, Distance) {
   (right / common, left / common)
 }
 
-// All that hangs from a mobile, from left to right.
-spec fn pieces(mobile: Mobile) -> [Trinket] {
-  match mobile {
-    :piece(trinket) => [trinket]
-    :arm(left, right) => pieces(left.load) + pieces(right.load)
-  }
-}
-
-spec fn weight(mobile: Mobile) -> Int { pieces(mobile).sum(trinket => trinket.grams) }
+spec fn weight(group: [Trinket]) -> Int { group.sum(trinket => trinket.grams) }
 
 // This weighs the trinkets that really hang from each end, and holds the end's `grams` to that.
-spec fn every_arm_balances(mobile: Mobile) -> Bool {
-  match mobile {
-    :piece(_) => true
-    :arm(left, right) => weight(left.load) * left.distance == weight(right.load) * right.distance
-      and left.grams == weight(left.load)
-      and right.grams == weight(right.load)
-      and every_arm_balances(left.load)
-      and every_arm_balances(right.load)
-  }
+spec fn balances(arm: Arm, group: [Trinket]) -> Bool {
+  arm.cut <= group.size
+    and arm.left.grams == weight(group[..arm.cut])
+    and arm.right.grams == weight(group[arm.cut..])
+    and arm.left.grams * arm.left.distance == arm.right.grams * arm.right.distance
 }

@@ -1,46 +1,34 @@
 import ./plain { SmallGroup }
 
 fn numbered(weights: [Int]) -> List<Trinket> {
-  List.filled_by(weights.size, i => Trinket { name: "trinket {i}", grams: weights[i] })
+  List.filled_by(weights.size, i => Trinket { name_at: i, grams: weights[i] })
 }
 
-// Holds each arm to the rules, and returns the trinkets that hang from the mobile.
-fn inspect(mobile: Mobile) -> List<Trinket> {
-  match mobile {
-    :piece(trinket) => [trinket]
-    :arm(left, right) => {
-      (on_left, on_right) = (inspect(left.load), inspect(right.load))
-      left_grams = on_left.sum(trinket => trinket.grams)
-      right_grams = on_right.sum(trinket => trinket.grams)
-      expect left_grams * left.distance == right_grams * right.distance
-      expect left.distance.gcd(right.distance) == 1
+// Hangs a group down to single trinkets, and holds each arm to the rules.
+fn inspect(edit group: [Trinket]) {
+  if group.size == 1 { return }
 
-      both = on_left + on_right
-      expect right_grams - left_grams
-        == plain.least_difference(both.map(trinket => Int(trinket.grams)))
-      both
-    }
-  }
+  Arm { cut, left, right } = hang(edit group, weigh(group))
+  (left_grams, right_grams) = (weigh(group[..cut]), weigh(group[cut..]))
+  expect left_grams * left.distance == right_grams * right.distance
+  expect left.distance.gcd(right.distance) == 1
+  expect right_grams - left_grams
+    == plain.least_difference(group.map(trinket => Int(trinket.grams)))
+  inspect(edit group[..cut])
+  inspect(edit group[cut..])
 }
 
 fn expect_good_mobile(weights: [Int]) {
-  trinkets = numbered(weights)
-  expect inspect(design(trinkets)).sorted_by(trinket => trinket.name[..])
-    == trinkets.sorted_by(trinket => trinket.name[..])
-}
-
-test "one trinket hangs by itself" {
-  expect design(numbered([5])) == :piece(Trinket { name: "trinket 0", grams: 5 })
+  var group = numbered(weights)
+  inspect(edit group)
+  expect group.sorted_by(trinket => trinket.name_at) == numbered(weights)
 }
 
 test "the pivot moves toward the heavier side" {
-  trinkets = numbered([30, 24])
-  expect design(trinkets)
-    == :arm(left: End { load: :piece(trinkets[1]), grams: 24, distance: 5 }, right: End {
-      load: :piece(trinkets[0]),
-      grams: 30,
-      distance: 4,
-    })
+  var group = numbered([30, 24])
+  expect hang(edit group, 54)
+    == Arm { cut: 1, left: End { grams: 24, distance: 5 }, right: End { grams: 30, distance: 4 } }
+  expect group == numbered([30, 24]).reversed()
 }
 
 test "every arm balances and is as even as the best of all subsets" (group: SmallGroup) {

@@ -1,47 +1,50 @@
-// Draws a mobile as a tree, with a line for each arm and each trinket.
-import ./mobile { End, Mobile }
+// Draws a mobile as a tree, with a line for each arm and each trinket. Each arm is drawn as soon as
+// it's designed, so neither the whole mobile nor the whole plan is ever in memory.
+import ./drawer { Drawer }
+import ./mobile
+import ./page { Page }
+import ./trinket { Trinket }
 
 const legend = """
   Each ┬ is an arm, with its left end listed first. Its pivot is measured from the
   left end, and is followed by weight × distance for each side.
   """
 
-pub fn draw(mobile: Mobile) -> Text {
-  var plan = match mobile {
-    :piece(_) => "One trinket needs no arm.\n\n"
-    :arm(left, right) =>
-      "{trinket_count(mobile)} trinkets, {left.grams + right.grams} g in all.\n{legend}\n\n"
-  }
+// The plan is passed on in pieces of about this size.
+const piece_bytes = 1 << 16
 
-  draw_branch(mobile, "", edit plan)
-  plan
+// Passes the plan to `write`, a piece at a time.
+pub fn draw<E>(take drawer: Drawer, write: fn([u8]) fails E) {
+  var whole = drawer, page = Page()
+  write(heading(whole.trinkets.size, whole.grams))
+  draw_branch(edit page, whole.names, edit whole.trinkets, whole.grams, write)
+  write(page.bytes())
 }
 
-// The caller has begun the branch's first line. `margin` begins each of the others.
-fn draw_branch(mobile: Mobile, margin: Str, edit plan: Text) {
-  match mobile {
-    :piece(trinket) => plan.add("─ {trinket.name}: {trinket.grams} g\n")
-    :arm(left, right) => {
-      plan.add("┬ pivot at {pivot(left, right)}: ")
-      plan.add("{left.grams} g × {left.distance} = {right.grams} g × {right.distance}\n")
-      plan.add("{margin}├─")
-      draw_branch(left.load, "{margin}│ ", edit plan)
-      plan.add("{margin}└─")
-      draw_branch(right.load, "{margin}  ", edit plan)
-    }
-  }
+fn heading(count: Int, grams: Int) -> Text {
+  if count == 1 { return "One trinket needs no arm.\n\n" }
+  "{count} trinkets, {grams} g in all.\n{legend}\n\n"
 }
 
-// The fraction is exact. The percentage is rounded, and is there for someone with a ruler.
-fn pivot(left: End, right: End) -> Text {
-  length = left.distance + right.distance
-  per_mille = Int(1000).mul_div(left.distance, length, :half_even) else never
-  "{left.distance}/{length} ({per_mille / 10}.{per_mille % 10}%)"
-}
-
-fn trinket_count(mobile: Mobile) -> Int {
-  match mobile {
-    :piece(_) => 1
-    :arm(left, right) => trinket_count(left.load) + trinket_count(right.load)
+fn draw_branch<E>(
+  edit page: Page,
+  names: [u8],
+  edit group: [Trinket],
+  grams: Int,
+  write: fn([u8]) fails E,
+) {
+  if page.bytes().size >= piece_bytes {
+    write(page.bytes())
+    page.clear()
   }
+
+  if group is [only] { return page.add_trinket(names, only) }
+
+  arm = mobile.hang(edit group, grams)
+  page.add_arm(arm)
+  page.begin_left()
+  draw_branch(edit page, names, edit group[..arm.cut], arm.left.grams, write)
+  page.begin_right()
+  draw_branch(edit page, names, edit group[arm.cut..], arm.right.grams, write)
+  page.end_arm()
 }

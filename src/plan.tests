@@ -1,10 +1,12 @@
-import ./mobile
+import ./drawer
 import ./plain
 import ./shapes { Shape }
-import ./trinket { Trinket }
 
 fn plan_of(trinkets: [(Str, Int)]) -> Text {
-  draw(mobile.design(trinkets.map(((name, grams)) => Trinket { name, grams })))
+  contents = trinkets.map(((name, grams)) => "{name}: {grams}\n").join("")
+  var plan = List<u8>()
+  draw(drawer.parse(contents), piece => plan.extend(piece))
+  plan.into_text() else panic("the plan isn't UTF-8")
 }
 
 test "arms hang from both ends of an arm" {

@@ -4,7 +4,7 @@ import ./shapes { Shape }
 
 // Says of each weight whether it was put on the lighter side, and checks the order of both sides.
 fn lighter_side(weights: [Int]) -> List<Bool> {
-  trinkets = List.filled_by(weights.size, i => Trinket { name: "{i}", grams: weights[i] })
+  trinkets = List.filled_by(weights.size, i => Trinket { name_at: i, grams: weights[i] })
   var group = copy trinkets
   (cut, grams) = lighter_side_first(edit group, weights.sum())
   (left, right) = (group[..cut], group[cut..])

@@ -1,5 +1,6 @@
 pub type Grams = Int where it >= 1
 
-pub data Trinket { name: Text, grams: Grams }
+// The name is kept by the drawer, so that a trinket is small and quick to move.
+pub data Trinket { name_at: Size, grams: Grams }
 
 pub fn weigh(group: [Trinket]) -> Int { group.sum(trinket => trinket.grams) }
