@@ -17,7 +17,7 @@ pub fn hang(edit group: [Trinket], grams: Int) -> Arm {
   require group.size >= 2
 
   // Every trinket hangs from exactly one end, and nothing else does.
-  tested claim is_permutation(group, old group) and 0 < result.cut < group.size
+  tested claim is_permutation(group, old group)
   tested claim if grams == weight(old group) { balances(result, group) }
 
   (cut, lighter) = split.lighter_side_first(edit group, grams)
@@ -42,7 +42,7 @@ spec fn weight(group: [Trinket]) -> Int { group.sum(trinket => trinket.grams) }
 
 // This weighs the trinkets that really hang from each end, and holds the end's `grams` to that.
 spec fn balances(arm: Arm, group: [Trinket]) -> Bool {
-  arm.cut <= group.size
+  0 < arm.cut < group.size
     and arm.left.grams == weight(group[..arm.cut])
     and arm.right.grams == weight(group[arm.cut..])
     and arm.left.grams * arm.left.distance == arm.right.grams * arm.right.distance

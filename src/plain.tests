@@ -50,7 +50,10 @@ pub fn lighter_side(weights: [Int]) -> List<Bool> {
   choose(weights, target)
 }
 
-fn choose(weights: [Int], target: Int) -> List<Bool> {
+pub fn can_make(weights: [Int], target: Int) -> Bool { has(totals(weights, target), target) }
+
+// Says of each weight whether it's in a subset that weighs `target`. There has to be one.
+pub fn choose(weights: [Int], target: Int) -> List<Bool> {
   rest = weights.sum() - target
   if target == 0 { return List.filled(weights.size, false) }
   if rest < target { return choose(weights, rest).map(is_chosen => not is_chosen) }

@@ -4,6 +4,7 @@
 // of it for each trinket, the group is cut into a front and a back. The front takes the largest
 // share of the total that the back can make up, and then each is asked for its share in the same
 // way. No more than two vectors exist at a time.
+import ./handful
 import ./totals { Totals }
 import ./trinket { Trinket, weigh }
 
@@ -28,6 +29,10 @@ pub fn gather(edit group: [Trinket], grams: Int, target: Int, place: Place) -> I
 
   if target == 0 {
     return if place is :start { 0 } else { group.size }
+  }
+
+  if group.size <= handful.most_trinkets and grams <= handful.most_grams {
+    return handful.gather(edit group, target, place)
   }
 
   if group.size == 1 { return none }

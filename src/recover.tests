@@ -1,0 +1,45 @@
+import ./plain
+import ./shapes { Shape }
+
+// Gathers a subset, and expects the plain version's, or none if no subset makes the target.
+fn expect_plain_subset(weights: [Int], target: Int, place: Place) {
+  trinkets = List.filled_by(weights.size, i => Trinket { name_at: i, grams: weights[i] })
+  var group = copy trinkets
+  cut = gather(edit group, weights.sum(), target, place)
+  if not plain.can_make(weights, target) {
+    expect cut is none and group == trinkets
+    return
+  }
+
+  chosen = plain.choose(weights, target)
+  first = trinkets.filter(trinket => chosen[trinket.name_at] == (place is :start))
+  last = trinkets.filter(trinket => chosen[trinket.name_at] != (place is :start))
+  expect cut == first.size and group == first + last
+}
+
+test "it breaks ties as the plain version does, for every target in a group of up to eight" {
+  set_time_limit(120s)
+  size = each(1..=8)
+  for code in 0..1 << size {
+    weights = List.filled_by(size, i => ((code >> i) & 1) + 1)
+    for target in 0..=weights.sum() { expect_plain_subset(weights, target, :start) }
+  }
+}
+
+type GroupSize = Int where 1 <= it <= 40
+
+test "it picks the plain version's subset, or finds that there's none" (
+  shape: Shape,
+  size: GroupSize,
+  seed: u16,
+  target: u16,
+  place: Place,
+) {
+  weights = shapes.weights(shape, size, seed)
+  expect_plain_subset(weights, min(Int(target) / 4, weights.sum()), place)
+}
+
+test "weights on both sides of what fits in a lane" {
+  heavy = handful.most_grams - each(8, 9, 10)
+  expect_plain_subset([2, heavy, 3, 1, 3], each(4, 5), each(Place.all))
+}
