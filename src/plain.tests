@@ -19,7 +19,7 @@ pub fn least_difference(weights: [Int]) -> Int {
 }
 
 // Returns a bit for each total up to `limit`, and makes a new list for each weight.
-fn totals(weights: [Int], limit: Int) -> List<u64> {
+pub fn totals(weights: [Int], limit: Int) -> List<u64> {
   var words = List.filled(min(limit, weights.filter(w => w <= limit).sum()) / 64 + 1, u64(0))
   words[0] = 1
   for weight in weights {
@@ -37,7 +37,7 @@ fn totals(weights: [Int], limit: Int) -> List<u64> {
   words
 }
 
-fn has(words: [u64], total: Int) -> Bool {
+pub fn has(words: [u64], total: Int) -> Bool {
   total / 64 < words.size and (words[total / 64] >> (total % 64)) & 1 == 1
 }
 

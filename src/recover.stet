@@ -5,8 +5,11 @@
 // share of the total that the back can make up, and then each is asked for its share in the same
 // way. No more than two vectors exist at a time.
 import ./handful
+import ./short
 import ./totals { Totals }
 import ./trinket { Trinket, weigh }
+
+const large_group = 32
 
 // How far below the largest possible share the first search looks, in grams.
 const first_reach = 2048
@@ -41,9 +44,10 @@ pub fn gather(edit group: [Trinket], grams: Int, target: Int, place: Place) -> I
   // in just one of them. In a large group that nearly always works, so it's tried first. The other
   // one has nothing to move and can't fail, so a failure leaves the group as it was.
   front_grams = weigh(group[..group.size / 2])
-  if gather_shares(edit group, grams, front_grams, target, min(front_grams, target), place)
-      is some(cut) {
-    return cut
+  if group.size > large_group {
+    most = min(front_grams, target)
+    cut = gather_shares(edit group, grams, front_grams, target, most, place)
+    if cut is not none { return cut }
   }
 
   share = try front_share(group[..group.size / 2], front_grams, group[group.size / 2..], target)
@@ -67,8 +71,24 @@ fn gather_shares(
 }
 
 // Returns the largest total of the front that the back can make up to `target`, if there is one.
-// It's usually close to the largest possible, so the search starts there and widens.
 fn front_share(front: [Trinket], front_grams: Int, back: [Trinket], target: Int) -> Int? {
+  if target < short.bits_in_16 { return short.largest_share<16>(front, back, target) }
+  if target < short.bits_in_32 { return short.largest_share<32>(front, back, target) }
+  if target < short.bits_in_64 { return short.largest_share<64>(front, back, target) }
+
+  // What the front leaves out and what the back adds always differ by `excess`. So with that as a
+  // head start for the smaller, they're the same total, and the smallest gives the largest share.
+  excess = front_grams - target
+  if excess.abs() < short.bits_in_64
+      and short.smallest_in_both<64>(front, max(-excess, 0), back, max(excess, 0)) is some(total) {
+    return max(front_grams, target) - total
+  }
+
+  long_share(front, front_grams, back, target)
+}
+
+// The share is usually close to the largest possible, so the search starts there and widens.
+fn long_share(front: [Trinket], front_grams: Int, back: [Trinket], target: Int) -> Int? {
   most = min(front_grams, target)
   var reach = min(max(first_reach, (front_grams - target).abs()), most)
   loop {

@@ -1,5 +1,6 @@
 // Splits a group of trinkets into two sides that are as even as they can be.
 import ./recover
+import ./short
 import ./totals { Totals }
 import ./trinket { Trinket, weigh }
 
@@ -47,6 +48,8 @@ fn gap_for(sample: [Trinket], others: [Trinket], target: Int) -> Int {
 }
 
 fn largest_total(group: [Trinket], ceiling: Int) -> Int {
+  if ceiling < short.bits_in_32 { return short.largest_total<32>(group, ceiling) }
+  if ceiling < short.bits_in_64 { return short.largest_total<64>(group, ceiling) }
   Totals.of(group, ceiling).largest_up_to(ceiling)
 }
 
