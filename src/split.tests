@@ -1,6 +1,7 @@
 import random
 import ./plain { SmallGroup }
 import ./shapes { Shape }
+import ./trinket { weigh }
 
 // Says of each weight whether it was put on the lighter side, and checks the order of both sides.
 fn lighter_side(weights: [Int]) -> List<Bool> {
