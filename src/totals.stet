@@ -13,9 +13,7 @@ pub type Totals { words: List<u64>, pub readonly limit: Int } where words.size >
 pub fn Totals.new(weights: [Grams], limit: Int) -> Totals {
   require limit >= 0
 
-  // A weight over the limit is in no total that matters, so it takes neither room nor time. Going
-  // from light to heavy keeps the part of the vector that's in use short for as long as possible.
-  usable = weights.filter(weight => weight <= limit).sorted()
+  usable = bundles(weights, limit)
   top = min(usable.sum(), limit)
   var words = List.filled(top / word_bits + 1, u64(0)), reach = 0
   words[0] = 1
@@ -25,6 +23,26 @@ pub fn Totals.new(weights: [Grams], limit: Int) -> Totals {
   }
 
   Totals { words, limit }
+}
+
+// Returns weights that make the same totals up to `limit`, but with fewer shifts. Equal weights are
+// bundled in ones, twos, fours and so on, since those can make any number of them.
+//
+// A weight over the limit is in no total that matters, so it takes neither room nor time. Going
+// from light to heavy keeps the part of the vector that's in use short for as long as possible.
+fn bundles(weights: [Grams], limit: Int) -> List<Grams> {
+  var made = List<Grams>()
+  for equal in weights.filter(weight => weight <= limit).sorted().chunks_by(weight => weight) {
+    var left = equal.size, count = 1
+    while left > 0 {
+      bundle = min(count, left) * equal[0]
+      if bundle <= limit { made.push(bundle) }
+      left -= count
+      count *= 2
+    }
+  }
+
+  made.sorted()
 }
 
 pub fn Totals.of(group: [Trinket], limit: Int) -> Totals {

@@ -51,7 +51,13 @@ test "shifts and limits at the edge of a word, or of eight words" {
 // Weights are sorted, so it takes many light ones for a shift to read words next to those it
 // changes.
 test "a short shift of a long vector" {
+  lightest = each(37, 64, 101)
+  expect_plain_totals(List.filled_by(40, i => Grams(lightest + i)), 4200)
+}
+
+test "equal weights, which are bundled" {
   expect_plain_totals(List.filled(40, Grams(each(37, 64, 101))), 4200)
+  expect_plain_totals(List.filled(each(1..=16), Grams(7)) + [14, 3], each(30, 130))
 }
 
 test "a weight over the limit takes no room" {
