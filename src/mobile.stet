@@ -34,7 +34,10 @@ pub fn hang(edit group: [Trinket], grams: Int) -> Arm {
 fn pivot_distances(left: Grams, right: Grams) -> (Distance, Distance) {
   claim left * result.0 == right * result.1
 
-  common = left.gcd(right)
+  // A u64's gcd is quicker than an Int's, but doesn't claim to divide them. The divisions below
+  // give the remainders anyway.
+  common = Int(u64(left).gcd(u64(right)))
+  if left % common != 0 or right % common != 0 { panic("the gcd doesn't divide the weights") }
   (right / common, left / common)
 }
 

@@ -1,43 +1,138 @@
 // Writes the lines of a plan.
+//
+// Most parts of a line are short, and their lengths can't be predicted. So each is written as a
+// block of a fixed size, and the next part overwrites whatever wasn't needed.
+import masks
 import ./mobile { Arm }
 import ./trinket { Trinket }
 
-// `margin` has a column for each arm that the current line hangs from.
-pub type Page { text: List<u8> = [], margin: List<u8> = [] }
+const margin_block = 64
+const name_block = 32
 
-pub fn Page.new() -> Page { Page {} }
+// This is enough for the words and numbers of any line, and for a block that's partly overwritten.
+const line_room = 256
 
-pub fn Page.bytes(self) -> [u8] { @text }
+// Only `text[..size]` and `margin[..margin_size]` are in use. The margin has a column for each arm
+// that the current line hangs from.
+pub type Page { text: List<u8>, size: Size, margin: List<u8>, margin_size: Size }
+
+pub fn Page.new() -> Page {
+  Page { text: [], size: 0, margin: List.filled(margin_block, u8(0)), margin_size: 0 }
+}
+
+pub fn Page.bytes(self) -> [u8] { @text[..@size] }
 
 // Forgets what has been written, but keeps its place in the tree.
-pub fn Page.clear(edit self) { @text.clear() }
+pub fn Page.clear(edit self) { @size = 0 }
 
 pub fn Page.add_trinket(edit self, names: [u8], trinket: Trinket) {
-  @text.extend("─ ")
-  @text.extend(names[trinket.name_at..].cut('\n').0)
-  @text.extend(": {trinket.grams} g\n")
+  rest = names[trinket.name_at..]
+  ends = if rest.size >= name_block { masks.bitmask_x32(k => rest[k] == '\n') } else { 0 }
+  name_size = if ends != 0 { ends.trailing_zeros() } else { rest.find_or_end('\n') }
+
+  @make_room(name_size + line_room)
+  var at = put(edit @text, @size, "─ ")
+  if ends != 0 {
+    _ = put(edit @text, at, rest[..name_block])
+  } else {
+    _ = put(edit @text, at, rest[..name_size])
+  }
+
+  at = put(edit @text, at + name_size, ": ")
+  at = put_number(edit @text, at, trinket.grams)
+  @size = put(edit @text, at, " g\n")
 }
 
 // The fraction is exact. The percentage is rounded, and is there for someone with a ruler.
 pub fn Page.add_arm(edit self, arm: Arm) {
   Arm { left, right, .. } = arm
   length = left.distance + right.distance
-  per_mille = Int(1000).mul_div(left.distance, length, :half_even) else never
-  @text.extend("┬ pivot at {left.distance}/{length} ({per_mille / 10}.{per_mille % 10}%): ")
-  @text.extend("{left.grams} g × {left.distance} = {right.grams} g × {right.distance}\n")
+  per_mille = thousandths(left.distance, length)
+
+  @make_room(line_room)
+  edit line = @text[@size..@size + line_room]
+  var at = put(edit line, 0, "┬ pivot at ")
+  at = put_number(edit line, at, left.distance)
+  at = put(edit line, at, "/")
+  at = put_number(edit line, at, length)
+  at = put(edit line, at, " (")
+  at = put_number(edit line, at, per_mille / 10)
+  at = put(edit line, at, ['.', '0' + u8(per_mille % 10)])
+  at = put(edit line, at, "%): ")
+  at = put_number(edit line, at, left.grams)
+  at = put(edit line, at, " g × ")
+  at = put_number(edit line, at, left.distance)
+  at = put(edit line, at, " = ")
+  at = put_number(edit line, at, right.grams)
+  at = put(edit line, at, " g × ")
+  at = put_number(edit line, at, right.distance)
+  @size += put(edit line, at, "\n")
+}
+
+// Rounds to the nearest, and a tie to the even one.
+inline fn thousandths(part: Int, whole: Int) -> Int {
+  require 0 <= part <= whole, whole > 0
+
+  if whole > 1 << 40 { return Int(1000).mul_div(part, whole, :half_even) else never }
+  (below, over) = (1000 * part / whole, 1000 * part % whole)
+  below + Int(2 * over + below % 2 > whole)
 }
 
 pub fn Page.begin_left(edit self) {
-  @text.extend(@margin)
-  @text.extend("├─")
-  @margin.extend("│ ")
+  @begin_line("├─")
+  if @margin_size + "│ ".size > @margin.size { @margin.grow_by(margin_block, 0) }
+  @margin_size = put(edit @margin, @margin_size, "│ ")
 }
 
 pub fn Page.begin_right(edit self) {
-  @margin.truncate(@margin.size - "│ ".size)
-  @text.extend(@margin)
-  @text.extend("└─")
-  @margin.extend("  ")
+  @margin_size -= "│ ".size
+  @begin_line("└─")
+  @margin_size = put(edit @margin, @margin_size, "  ")
 }
 
-pub fn Page.end_arm(edit self) { @margin.truncate(@margin.size - "  ".size) }
+pub fn Page.end_arm(edit self) { @margin_size -= "  ".size }
+
+inline fn Page.begin_line(edit self, branch: Str) {
+  @make_room(@margin_size + line_room)
+  for from in 0..@margin_size by margin_block {
+    _ = put(edit @text, @size + from, @margin[from..from + margin_block])
+  }
+
+  @size = put(edit @text, @size + @margin_size, branch)
+}
+
+inline fn Page.make_room(edit self, bytes: Int) {
+  if @size + bytes > @text.size { @text.grow_by(bytes + 4096, 0) }
+}
+
+// These write at `at`, and return where the next part goes.
+inline fn put(edit text: [u8], at: Size, part: [u8]) -> Size {
+  text[at..at + part.size].copy_from(part)
+  at + part.size
+}
+
+inline fn put_number(edit text: [u8], at: Size, number: Int) -> Size {
+  require number >= 0
+
+  if number >= numerals.size { return put_long_number(edit text, at, number) }
+
+  numeral = numerals[number]
+  text.store_le32(at, numeral)
+  at + (numeral.bit_width() + 7) / 8
+}
+
+fn put_long_number(edit text: [u8], at: Size, number: Int) -> Size {
+  last_four = put_number(edit text, at, number / numerals.size)
+  numeral = numerals[number % numerals.size]
+  text.store_le32(last_four, (numeral <<% (numeral.leading_zeros() / 8 * 8)) | 0x3030_3030)
+  last_four + 4
+}
+
+// The digits of each number, with the first in the lowest byte.
+const numerals: [u32; 10_000] = numerals_table()
+
+fn numerals_table() -> [u32; 10_000] {
+  var table = [u32(0); 10_000]
+  for number, edit numeral in table { numeral = u32("{number}".bytes.load_le64_padded()) }
+  table
+}

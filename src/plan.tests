@@ -42,6 +42,22 @@ fn expect_plain_plan(weights: [Int]) {
   expect plan_of(trinkets.map(trinket => (trinket.0[..], trinket.1))) == plain.plan(trinkets)
 }
 
+test "numbers and names of every length" {
+  grams = 10.pow(each(0..=18)) + each(-1, 0)
+  name = "x".repeat(each(1, 30, 31, 32, 33, 5000))
+  trinkets: List<(Text, Int)> = [(name, max(grams, 1)), ("bead", 1), (name, 7)]
+  expect plan_of(trinkets.map(trinket => (trinket.0[..], trinket.1))) == plain.plan(trinkets)
+}
+
+test "weights that double, so that the margin is wider than a block" {
+  expect_plain_plan(List.filled_by(20, i => 1 << i))
+}
+
+test "a percentage that's exactly between two is rounded to the even one" {
+  expect plan_of([("bead", 7), ("key", 9)]).contains("9/16 (56.2%)")
+  expect plan_of([("bead", 5), ("key", 11)]).contains("11/16 (68.8%)")
+}
+
 type DrawerSize = Int where 1 <= it <= 50
 
 test "the plan is the plain version's" (shape: Shape, size: DrawerSize, seed: u16) {
