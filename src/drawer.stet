@@ -3,6 +3,7 @@
 // The weight comes last so that all of it is checked. If it came first, `2 kg anvil` would be read
 // as 2 g. There are no comments, since `#2 pencil: 5` mustn't be left out of the mobile.
 import unicode
+import ./quick_line
 import ./trinket { Grams, Trinket }
 
 pub table Problem | message: Str {
@@ -24,38 +25,57 @@ pub fn Mistake.message(self) -> Text {
   }
 }
 
-// Each name is followed by a newline, which no name can contain. `grams` is the weight of it all.
-pub data Drawer { names: List<u8> = [], trinkets: List<Trinket> = [], grams: Int = 0 }
+// `names` is the text that was read, with a newline put after each name, which no name can contain.
+// `grams` is the weight of it all.
+pub data Drawer { names: List<u8>, trinkets: List<Trinket>, grams: Int }
 
-pub fn parse(contents: [u8]) -> Drawer {
+// Where a trinket's name is in its line, and what it weighs.
+data Entry { name_start: Size, name_end: Size, grams: Grams }
+
+const byte_order_mark = "\u{feff}"
+
+pub simd fn parse(take contents: List<u8>) -> Drawer {
   // There's something to hang, and its weight can be added up.
   tested claim if succeeds {
     result.trinkets.size > 0 and result.trinkets.sum(trinket => trinket.grams) == result.grams
   }
 
-  byte_order_mark = "\u{feff}"
-  lines = (contents.strip_prefix(byte_order_mark) else contents).split('\n').list()
-  var drawer = Drawer {}
-  for index, line in lines {
-    if line.trim().is_empty() { continue }
-    drawer.add_line(line) catch problem { fail Mistake.in_line(index + 1, problem) }
+  var text = contents, trinkets = List<Trinket>(), total = 0, line_number = 0
+  trinkets.reserve_exact(text.count(byte => byte == '\n') + 1)
+  var next = if text.starts_with(byte_order_mark) { byte_order_mark.size } else { 0 }
+  while next < text.size {
+    at = next
+    line_number += 1
+    entry = if quick_line.parse(text[at..]) is some(line) {
+      next += line.size + 1
+      Entry { name_start: 0, name_end: line.name_size, grams: line.grams }
+    } else {
+      line = text[at..].cut('\n').0
+      next += line.size + 1
+      if line.trim().is_empty() { continue }
+      parse_line(line) catch problem { fail Mistake.in_line(line_number, problem) }
+    }
+
+    total = total.checked_add(entry.grams) else fail Mistake.in_line(line_number, :too_heavy)
+    trinkets.push(Trinket { name_at: at + entry.name_start, grams: entry.grams })
+    text[at + entry.name_end] = '\n'
   }
 
-  if drawer.trinkets.is_empty() { fail Mistake.no_trinkets }
-  drawer
+  if trinkets.is_empty() { fail Mistake.no_trinkets }
+  Drawer { names: text, trinkets, grams: total }
 }
 
-fn Drawer.add_line(edit self, line: [u8]) {
+fn parse_line(line: [u8]) -> Entry {
   text = line.utf8() else fail Problem.not_utf8
   (before, some(after)) = text.cut_last(':') else fail Problem.no_colon
   name = unicode.trim(before)
   if name.is_empty() { fail Problem.no_name }
-  if name.char_list().any(c => c.is_unsafe_to_print()) { fail Problem.unprintable }
-  grams = parse_grams(after)
-  @grams = @grams.checked_add(grams) else fail Problem.too_heavy
-  @trinkets.push(Trinket { name_at: @names.size, grams })
-  @names.extend(name)
-  @names.push('\n')
+  for c in name.chars {
+    if c.is_unsafe_to_print() { fail Problem.unprintable }
+  }
+
+  name_start = unicode.split_prefix_where(before, c => c.is_space()).0.size
+  Entry { name_start, name_end: name_start + name.size, grams: parse_grams(after) }
 }
 
 fn parse_grams(text: Str) -> Grams {

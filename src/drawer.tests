@@ -1,3 +1,5 @@
+import sim
+
 const key: (Text, Int) = ("brass key", 30)
 
 // Returns the name and weight of each trinket.
@@ -23,7 +25,7 @@ test "a name can have any printable text" {
 
 test "a weight that isn't whole grams is refused, and not guessed at" {
   weight = each("", "g", "2.5", "2 kg", "5 mg", "1,250", "1 250", "-3", "+3", "1e3", "3gg", "ten")
-  expect parse("anvil: {weight}") fails :in_line(1, :not_whole_grams)
+  expect listed("anvil: {weight}") fails :in_line(1, :not_whole_grams)
 }
 
 test "a mistake is reported with its line, counting blank ones" {
@@ -53,4 +55,69 @@ test "a damaged drawer is refused, or has a trinket for each line" (position: u8
   contents[Int(position) % contents.size] = byte
   trinkets = listed(contents) catch _ { return }
   expect trinkets.size == contents.split('\n').filter(line => not line.trim().is_empty()).size
+}
+
+// What a drawer is read as.
+type Reading = accepted(List<(Text, Int)>) | refused(Mistake)
+
+// The plain version treats every line alike, and copies each name.
+fn plain_reading(contents: [u8]) -> Reading {
+  var trinkets = List<(Text, Int)>(), total = 0
+  for index, line in (contents.strip_prefix("\u{feff}") else contents).split('\n').list() {
+    if line.trim().is_empty() { continue }
+    trinket = plain_trinket(line) catch problem { return :refused(:in_line(index + 1, problem)) }
+    total = total.checked_add(trinket.1) else return :refused(:in_line(index + 1, :too_heavy))
+    trinkets.push(trinket)
+  }
+
+  if trinkets.is_empty() { :refused(:no_trinkets) } else { :accepted(trinkets) }
+}
+
+fn plain_trinket(line: [u8]) -> (Text, Int) {
+  text = line.utf8() else fail Problem.not_utf8
+  (before, some(after)) = text.cut_last(':') else fail Problem.no_colon
+  name = unicode.trim(before)
+  if name.is_empty() { fail Problem.no_name }
+  if name.char_list().any(c => c.is_unsafe_to_print()) { fail Problem.unprintable }
+  (name, parse_grams(after))
+}
+
+// The lines after it make the drawer long enough for this one to be read the quick way.
+fn expect_plain_reading(line: [u8]) {
+  contents = concat([line, "\n", "bead: 12\n".repeat(8)])
+  reading = Reading.accepted(listed(contents)) catch mistake { Reading.refused(mistake) }
+  expect reading == plain_reading(contents)
+}
+
+test "ordinary lines are read the quick way" {
+  line = each("key: 30", "key:30", "key: 30 g", "key: 030g\r", "key: 30 g\r")
+  expect quick_line.parse("{line}\n{" ".repeat(80)}")
+    == quick_line.QuickLine { size: line.size, name_size: 3, grams: 30 }
+}
+
+test "a line with any one byte changed is read as the plain version reads it" {
+  var line = copy each("a b: 30 g\r", "a:b:7").bytes
+  position = each(0..10)
+  for byte in 0..256 {
+    line[position % line.size] = u8(byte)
+    expect_plain_reading(line)
+  }
+}
+
+test "so are lines and numbers of every length" {
+  digits = "90817263549081726354"[..each(0, 1, 2, 3, 4, 5, 6, 7, 8, 9, 19, 20)]
+  for size in 0..70 {
+    expect_plain_reading("{"x".repeat(size)}: {digits}{if size % 3 == 0 { "" } else { " g\r" }}")
+  }
+}
+
+test "so is any line" (_seed: u16) {
+  name = sim.one_of(["", " ", "key", " key", "key ", "a:b", ":", "g", "clé", "\u{a0}key", "k\t"])
+  colon = sim.one_of([":", ": ", ": ", ":  ", ":\t", "::", ""])
+  weight =
+    sim.one_of(["", "0", "00", "7", "0030", "99999999", "3 0", "/", ":", "{Sim.below(2000)}"])
+  end = sim.one_of(["", "", "g", " g", "  g", " ", "gg", "g ", "\r", " g\r", "\r\r", "\rx"])
+  line = "{name}{colon}{weight}{end}"
+  trace(line)
+  expect_plain_reading(line)
 }

@@ -14,10 +14,14 @@ data Options {
 
 Options is cli.Cli { file as "DRAWER" }
 
+fn read_drawer(path: Path?) -> List<u8> {
+  if path is some(file) { io.read(file) } else { io.read_stdin() }
+}
+
 fn main() -> u8 {
   options = cli.read<Options>("mobile") catch e { return cli.report(e) }
   path = if options.file is some(file) { file.path() } else { none }
-  contents = io.reader_or_stdin(path).read_all() catch e { return io.report(2, "mobile: {e}") }
+  contents = read_drawer(path) catch e { return io.report(2, "mobile: {e}") }
   parsed = drawer.parse(contents) catch mistake {
     return io.report(1, "mobile: {system.unquoted_line(mistake.message())}")
   }

@@ -5,7 +5,7 @@ import ./shapes { Shape }
 fn plan_of(trinkets: [(Str, Int)]) -> Text {
   contents = trinkets.map(((name, grams)) => "{name}: {grams}\n").join("")
   var plan = List<u8>()
-  draw(drawer.parse(contents), piece => plan.extend(piece))
+  draw(drawer.parse(contents.into_bytes()), piece => plan.extend(piece))
   plan.into_text() else panic("the plan isn't UTF-8")
 }
 
