@@ -2,10 +2,11 @@
 //
 // Reads a drawer of weighed trinkets, and prints a plan for hanging them all as a balanced mobile.
 import cli
+import cores
 import io
 import system
 import ./drawer
-import ./plan
+import ./plan { Plan }
 
 // Prints a plan for hanging a drawer of trinkets as a balanced mobile.
 data Options {
@@ -18,6 +19,29 @@ fn read_drawer(path: Path?) -> List<u8> {
   if path is some(file) { io.read(file) } else { io.read_stdin() }
 }
 
+// Starting threads takes longer than they'd save on fewer trinkets than this.
+const threads_from = 3000
+
+fn print_plan(take parsed: drawer.Drawer) {
+  drawer.Drawer { names, trinkets, grams } = take parsed
+  use_threads = trinkets.size >= threads_from
+  var plan = Plan(trinkets, grams)
+  if use_threads {
+    _ = cores.fold_stream(
+      plan,
+      Plan.next,
+      :in_order,
+      (),
+      (take section) => section.draw(names),
+      (edit _, take text) => print(text),
+    )
+  } else {
+    while plan.next() is some(section) { print(section.draw(names)) }
+  }
+}
+
+fn print(text: [u8]) { io.with_stdout(add => add(text)) }
+
 fn main() -> u8 {
   options = cli.read<Options>("mobile") catch e { return cli.report(e) }
   path = if options.file is some(file) { file.path() } else { none }
@@ -26,9 +50,7 @@ fn main() -> u8 {
     return io.report(1, "mobile: {system.unquoted_line(mistake.message())}")
   }
 
-  io.with_stdout(add => plan.draw(parsed, add)) catch e {
-    return io.report(101, "mobile: the plan is incomplete: {e}")
-  }
+  print_plan(parsed) catch e { return io.report(101, "mobile: the plan is incomplete: {e}") }
 
   0
 }

@@ -1,5 +1,7 @@
 // These tests run the real main on a simulated machine.
 import server/scenarios { CommandResult, run_command, start_command }
+import ./plain
+import ./shapes
 
 const pair = "brass key: 30\nshell: 24 g\n"
 
@@ -23,6 +25,16 @@ test "the drawer comes from a file or from standard input" with scenarios {
     expect run_command("pair.txt") == CommandResult { stdout: pair_plan }
     expect run_command("", input: pair) == CommandResult { stdout: pair_plan }
     expect run_command("-", input: pair) == CommandResult { stdout: pair_plan }
+  })
+}
+
+test "a plan that's drawn on several cores comes out whole and in order" with scenarios {
+  set_time_limit(120s)
+  weights = shapes.weights(:beads, threads_from, 1)
+  trinkets = List.filled_by(weights.size, i => ("bead {i}", weights[i]))
+  input = trinkets.map(((name, grams)) => "{name}: {grams}\n").join("")
+  with_tool(() => {
+    expect run_command("", input: input) == CommandResult { stdout: plain.plan(trinkets) }
   })
 }
 

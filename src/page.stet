@@ -20,10 +20,22 @@ pub fn Page.new() -> Page {
   Page { text: [], size: 0, margin: List.filled(margin_block, u8(0)), margin_size: 0 }
 }
 
-pub fn Page.bytes(self) -> [u8] { @text[..@size] }
+// Returns an empty page that's at the same place in the tree.
+pub fn Page.blank_copy(self) -> Page { Page { ..self, text: [], size: 0 } }
 
-// Forgets what has been written, but keeps its place in the tree.
-pub fn Page.clear(edit self) { @size = 0 }
+pub fn Page.into_bytes(take self) -> List<u8> {
+  var text = take @text
+  text.truncate(@size)
+  text
+}
+
+// Sets memory aside for the page to grow to this size without being moved.
+pub fn Page.reserve(edit self, bytes: Size) { @text.reserve_exact(max(bytes - @text.size, 0)) }
+
+pub fn Page.add_text(edit self, text: Str) {
+  @make_room(text.size)
+  @size = put(edit @text, @size, text)
+}
 
 pub fn Page.add_trinket(edit self, names: [u8], trinket: Trinket) {
   rest = names[trinket.name_at..]

@@ -1,6 +1,5 @@
 // Draws a mobile as a tree, with a line for each arm and each trinket. Each arm is drawn as soon as
 // it's designed, so neither the whole mobile nor the whole plan is ever in memory.
-import ./drawer { Drawer }
 import ./mobile
 import ./page { Page }
 import ./trinket { Trinket }
@@ -10,15 +9,56 @@ const legend = """
   left end, and is followed by weight × distance for each side.
   """
 
-// The plan is passed on in pieces of about this size.
-const piece_bytes = 1 << 16
+// A section has at most this many trinkets, unless a test says otherwise.
+const usual_section_size = 512
 
-// Passes the plan to `write`, a piece at a time.
-pub fn draw<E>(take drawer: Drawer, write: fn([u8]) fails E) {
-  var whole = drawer, page = Page()
-  write(heading(whole.trinkets.size, whole.grams))
-  draw_branch(edit page, whole.names, edit whole.trinkets, whole.grams, write)
-  write(page.bytes())
+// That's usually enough for its text. Blocks of one size are reused, so they take less memory than
+// closer fits would.
+const section_bytes = 144 * 1024
+
+// A plan that's being made, from the top down. It's handed out in sections, which can then be drawn
+// side by side. `waiting` has the branches that haven't been begun, with the next one last.
+pub type Plan { trinkets: List<Trinket>, waiting: List<Branch>, section_size: Int }
+  where section_size >= 1
+
+// `page` has the lines before the branch's own, and has begun its first.
+type Branch { page: Page, start: Size, end: Size, grams: Int }
+
+// A branch of a few trinkets, and the arms that are listed just above it.
+pub type Section { page: Page, group: List<Trinket>, grams: Int }
+
+pub fn Plan.new(
+  take trinkets: List<Trinket>,
+  grams: Int,
+  section_size: Int = usual_section_size,
+) -> Plan {
+  var page = Page()
+  page.add_text(heading(trinkets.size, grams))
+  Plan { waiting: [Branch { page, start: 0, end: trinkets.size, grams }], trinkets, section_size }
+}
+
+pub fn Plan.next(edit self) -> Section? {
+  var branch = try @waiting.pop()
+  while branch.end - branch.start > @section_size {
+    arm = mobile.hang(edit @trinkets[branch.start..branch.end], branch.grams)
+    branch.page.add_arm(arm)
+    branch.page.begin_left()
+
+    cut = branch.start + arm.cut
+    var page = branch.page.blank_copy()
+    page.begin_right()
+    @waiting.push(Branch { page, start: cut, end: branch.end, grams: arm.right.grams })
+    (branch.end, branch.grams) = (cut, arm.left.grams)
+  }
+
+  Section { page: branch.page, group: @trinkets[branch.start..branch.end], grams: branch.grams }
+}
+
+pub fn Section.draw(take self, names: [u8]) -> List<u8> {
+  var section = self
+  section.page.reserve(section_bytes)
+  draw_branch(edit section.page, names, edit section.group, section.grams)
+  section.page.into_bytes()
 }
 
 fn heading(count: Int, grams: Int) -> Text {
@@ -26,25 +66,15 @@ fn heading(count: Int, grams: Int) -> Text {
   "{count} trinkets, {grams} g in all.\n{legend}\n\n"
 }
 
-fn draw_branch<E>(
-  edit page: Page,
-  names: [u8],
-  edit group: [Trinket],
-  grams: Int,
-  write: fn([u8]) fails E,
-) {
-  if page.bytes().size >= piece_bytes {
-    write(page.bytes())
-    page.clear()
-  }
-
+// The caller has begun the branch's first line.
+fn draw_branch(edit page: Page, names: [u8], edit group: [Trinket], grams: Int) {
   if group is [only] { return page.add_trinket(names, only) }
 
   arm = mobile.hang(edit group, grams)
   page.add_arm(arm)
   page.begin_left()
-  draw_branch(edit page, names, edit group[..arm.cut], arm.left.grams, write)
+  draw_branch(edit page, names, edit group[..arm.cut], arm.left.grams)
   page.begin_right()
-  draw_branch(edit page, names, edit group[arm.cut..], arm.right.grams, write)
+  draw_branch(edit page, names, edit group[arm.cut..], arm.right.grams)
   page.end_arm()
 }

@@ -2,11 +2,12 @@ import ./drawer
 import ./plain
 import ./shapes { Shape }
 
-fn plan_of(trinkets: [(Str, Int)]) -> Text {
+fn plan_of(trinkets: [(Str, Int)], section_size: Int = 256) -> Text {
   contents = trinkets.map(((name, grams)) => "{name}: {grams}\n").join("")
-  var plan = List<u8>()
-  draw(drawer.parse(contents.into_bytes()), piece => plan.extend(piece))
-  plan.into_text() else panic("the plan isn't UTF-8")
+  parsed = drawer.parse(contents.into_bytes())
+  var plan = Plan(parsed.trinkets, parsed.grams, section_size), text = List<u8>()
+  while plan.next() is some(section) { text.append(section.draw(parsed.names)) }
+  text.into_text() else panic("the plan isn't UTF-8")
 }
 
 test "arms hang from both ends of an arm" {
@@ -37,9 +38,10 @@ test "the fraction stays exact when the percentage can't" {
     .contains("pivot at 9223372036854775806/9223372036854775807 (100.0%)")
 }
 
-fn expect_plain_plan(weights: [Int]) {
+fn expect_plain_plan(weights: [Int], section_size: Int) {
   trinkets = List.filled_by(weights.size, i => ("n°{i}{"x".repeat(i * i % 50)}", weights[i]))
-  expect plan_of(trinkets.map(trinket => (trinket.0[..], trinket.1))) == plain.plan(trinkets)
+  expect plan_of(trinkets.map(trinket => (trinket.0[..], trinket.1)), section_size)
+    == plain.plan(trinkets)
 }
 
 test "numbers and names of every length" {
@@ -50,7 +52,7 @@ test "numbers and names of every length" {
 }
 
 test "weights that double, so that the margin is wider than a block" {
-  expect_plain_plan(List.filled_by(20, i => 1 << i))
+  expect_plain_plan(List.filled_by(20, i => 1 << i), each(1, 2, 256))
 }
 
 test "a percentage that's exactly between two is rounded to the even one" {
@@ -60,6 +62,11 @@ test "a percentage that's exactly between two is rounded to the even one" {
 
 type DrawerSize = Int where 1 <= it <= 50
 
-test "the plan is the plain version's" (shape: Shape, size: DrawerSize, seed: u16) {
-  expect_plain_plan(shapes.weights(shape, size, seed))
+test "the plan is the plain version's, however it's cut into sections" (
+  shape: Shape,
+  size: DrawerSize,
+  seed: u16,
+  section_size: DrawerSize,
+) {
+  expect_plain_plan(shapes.weights(shape, size, seed), section_size)
 }

@@ -2,6 +2,7 @@
 # Gives the built program, $PROGRAM, drawers of thousands of trinkets, and holds each plan to the
 # rules. It goes only by the printed text, and by the weights that it put in the drawer.
 import hashlib
+import math
 import os
 import random
 import re
@@ -21,6 +22,14 @@ def least_difference(weights):
     return whole - 2 * lighter
 
 
+# Moving trinkets across changes the difference by a multiple of twice their common divisor, so one
+# of no more than that divisor can't be beaten. That spares a search that takes minutes at 50,000.
+def is_most_even(difference, weights):
+    if len(weights) > 2000 and 0 <= difference <= math.gcd(*weights):
+        return True
+    return difference == least_difference(weights)
+
+
 # Reads one branch from the lines, checks its arms, and returns its (name, grams) pairs.
 def read_branch(lines, opening, margin):
     line = next(lines)
@@ -38,7 +47,7 @@ def read_branch(lines, opening, margin):
     assert left_grams * pivot == right_grams * (length - pivot), line
     assert list(map(int, sides)) == [left_grams, pivot, right_grams, length - pivot], line
     assert abs(float(percent) - 100 * pivot / length) < 0.0501, line
-    assert right_grams - left_grams == least_difference([grams for _, grams in left + right]), line
+    assert is_most_even(right_grams - left_grams, [grams for _, grams in left + right]), line
     return left + right
 
 
@@ -76,3 +85,6 @@ check("beads and an anvil", "e9a9bbcfd3ab", [rng.randint(1, 5) for _ in range(19
 check("steps of 5 g", "2ea2a838b5cf", [5 * rng.randint(1, 200) for _ in range(2000)])
 kinds = [rng.randint(1, 1000) for _ in range(12)]
 check("a dozen kinds", "acd51a89809e", [rng.choice(kinds) for _ in range(2000)])
+check("50,000 of any weight", "ab36f15515a2", [rng.randint(1, 1000) for _ in range(50_000)])
+check("50,000 in steps of 5 g", "f303da8add47", [5 * rng.randint(1, 200) for _ in range(50_000)])
+check("50,000 of a dozen kinds", "c3f90fdd02ef", [rng.choice(kinds) for _ in range(50_000)])

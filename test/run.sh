@@ -32,3 +32,14 @@ expect_text err 'no such file or folder'
 
 expect_exit 0 "$PROGRAM" --help
 expect_text out usage
+
+# A plan this large is printed from several cores. Losing it still has to be reported.
+awk 'BEGIN { for (i = 1; i <= 20000; i++) print "bead " i ": " 1 + i * i % 997 }' > drawer
+if [ -w /dev/full ]; then
+  expect_exit 101 sh -c '"$PROGRAM" drawer > /dev/full'
+  expect_text err 'the plan is incomplete'
+fi
+
+{ "$PROGRAM" drawer 2> err || echo "$?" > code; } | head -n 1 > out
+expect_text out '20000 trinkets'
+expect_text code 141
