@@ -18,8 +18,8 @@ pub simd fn largest_total<n>(group: [Trinket], ceiling: Size) -> Int {
 
   simd512.enable()
   var totals = [u64(0); 2 * n]
-  totals[n] = 1
-  for trinket in group { or_shifted_up<n>(edit totals, trinket.grams) }
+  done = begin<n>(edit totals[n..], group, 0, :up)
+  for trinket in group[done..] { or_shifted_up<n>(edit totals, trinket.grams) }
 
   last = ceiling / word_bits
   totals[n + last] &= u64.max_value() >> (word_bits - 1 - ceiling % word_bits)
@@ -35,13 +35,13 @@ pub simd fn largest_share<n>(front: [Trinket], back: [Trinket], target: Size) ->
 
   simd512.enable()
   var made = [u64(0); 2 * n], needed = [u64(0); 2 * n]
-  made[n] = 1
-  set_bit(edit needed[..n], target)
+  done = begin<n>(edit made[n..], front, 0, :up)
+  _ = begin<n>(edit needed[..n], back[..done], target, :down)
 
   // Each shift waits for the one before it, so the two vectors take turns.
-  for i, trinket in back {
+  for i in done..back.size {
     if i < front.size { or_shifted_up<n>(edit made, front[i].grams) }
-    or_shifted_down<n>(edit needed, trinket.grams)
+    or_shifted_down<n>(edit needed, back[i].grams)
   }
 
   in_both = words_in_use<n>(k => made[n + k] & needed[k])
@@ -62,11 +62,11 @@ pub simd fn smallest_in_both<n>(
 
   simd512.enable()
   var front_totals = [u64(0); 2 * n], back_totals = [u64(0); 2 * n]
-  set_bit(edit front_totals[n..], front_start)
-  set_bit(edit back_totals[n..], back_start)
-  for i, trinket in back {
+  done = begin<n>(edit front_totals[n..], front, front_start, :up)
+  _ = begin<n>(edit back_totals[n..], back[..done], back_start, :up)
+  for i in done..back.size {
     if i < front.size { or_shifted_up<n>(edit front_totals, front[i].grams) }
-    or_shifted_up<n>(edit back_totals, trinket.grams)
+    or_shifted_up<n>(edit back_totals, back[i].grams)
   }
 
   in_both = words_in_use<n>(k => front_totals[n + k] & back_totals[n + k])
@@ -75,7 +75,38 @@ pub simd fn smallest_in_both<n>(
   index * word_bits + (front_totals[n + index] & back_totals[n + index]).trailing_zeros()
 }
 
-inline fn set_bit(edit words: [u64], bit: Size) { words[bit / word_bits] |= 1 << (bit % word_bits) }
+table Direction | sign: Int {
+  up            | 1
+  down          | -1
+}
+
+// Sets the bit for `start` in an empty vector, and returns how many trinkets it has also shifted it
+// by. The first three shifts only move seven bits, so it's quicker to set those one at a time.
+inline fn begin<n>(edit words: [u64], group: [Trinket], start: Size, direction: Direction) -> Size {
+  require words.size == n
+
+  set_bit<n>(edit words, start)
+  [first, second, third, ..] = group else return 0
+  sign = direction.sign
+  (a, b, c) = (sign * first.grams, sign * second.grams, sign * third.grams)
+  set_bit<n>(edit words, start + a)
+  set_bit<n>(edit words, start + b)
+  set_bit<n>(edit words, start + a + b)
+  set_bit<n>(edit words, start + c)
+  set_bit<n>(edit words, start + a + c)
+  set_bit<n>(edit words, start + b + c)
+  set_bit<n>(edit words, start + a + b + c)
+  3
+}
+
+// A bit that's past either end is dropped, as in a shift. That can't be predicted, so it ORs a zero
+// into some word in place of a branch.
+inline fn set_bit<n>(edit words: [u64], bit: Int) {
+  require words.size == n
+
+  fits = (bit >= 0) & (bit < n * word_bits)
+  words[(bit >> 6) & (n - 1)] |= u64(fits) << (bit & (word_bits - 1))
+}
 
 // Returns a bit for each word that isn't zero.
 inline fn words_in_use<n>(word: fn(Int) -> u64) -> u64 {

@@ -23,7 +23,7 @@ pub fn lighter_side_first(edit group: [Trinket], grams: Int) -> (Int, Int) {
   // With about as many subsets as grams, the ceiling is probably a total. The vectors that recover
   // its trinkets also show whether it is, which saves shifting one for the whole group.
   if group.size > handful.most_trinkets and group.size + 2 >= grams.bit_width() {
-    ceiling -= ceiling % common_divisor(group)
+    ceiling = round_to_divisor(ceiling, group)
     if recover.gather(edit group, grams, ceiling, :start) is some(size) { return (size, ceiling) }
   }
 
@@ -44,13 +44,14 @@ fn largest_total(group: [Trinket], ceiling: Int) -> Int {
   Totals.of(group, ceiling).largest_up_to(ceiling)
 }
 
-// Every total is a multiple of this.
-fn common_divisor(group: [Trinket]) -> Int {
-  var common: Int = group[0].grams
-  for trinket in group[1..] {
-    if common == 1 { break }
-    common = common.gcd(trinket.grams % common)
+// Every total is a multiple of the weights' common divisor, so this rounds down to one.
+fn round_to_divisor(ceiling: Int, group: [Trinket]) -> Int {
+  var common = 0
+  for trinket in group {
+    if common > 0 and trinket.grams % common == 0 { continue }
+    common = common.gcd(trinket.grams)
+    if ceiling % common == 0 { break }
   }
 
-  common
+  ceiling - ceiling % common
 }
