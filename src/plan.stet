@@ -12,9 +12,9 @@ const legend = """
 // A section has at most this many trinkets, unless a test says otherwise.
 const usual_section_size = 512
 
-// That's usually enough for its text. Blocks of one size are reused, so they take less memory than
-// closer fits would.
-const section_bytes = 144 * 1024
+// This is about three times a section's text. Only what's written takes memory, and blocks this
+// large are reused by every thread, so a closer fit was measured to take more.
+const section_bytes = 260 * 1024
 
 // A plan that's being made, from the top down. It's handed out in sections, which can then be drawn
 // side by side. `waiting` has the branches that haven't been begun, with the next one last.
@@ -57,6 +57,9 @@ pub fn Plan.next(edit self) -> Section? {
 pub fn Section.draw(take self, names: [u8]) -> List<u8> {
   var section = self
   section.page.reserve(section_bytes)
+
+  // The names were read long ago, and perhaps on another core.
+  for trinket in section.group { names.prefetch(trinket.name_at) }
   draw_branch(edit section.page, names, edit section.group, section.grams)
   section.page.into_bytes()
 }
