@@ -36,7 +36,7 @@ const byte_order_mark = "\u{feff}"
 
 pub simd fn parse(take contents: List<u8>) -> Drawer {
   // There's something to hang, and its weight can be added up.
-  tested claim if succeeds {
+  claim if succeeds {
     result.trinkets.size > 0 and result.trinkets.sum(trinket => trinket.grams) == result.grams
   }
 

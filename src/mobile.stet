@@ -18,9 +18,18 @@ pub fn hang(edit group: [Trinket], grams: Int) -> Arm {
 
   // Every trinket hangs from exactly one end, and nothing else does.
   tested claim is_permutation(group, old group)
-  tested claim if grams == weight(old group) { balances(result, group) }
+  claim 0 < result.cut < group.size
+
+  // The arm balances, and each end's `grams` is the weight of the trinkets that really hang there.
+  claim result.left.grams * result.left.distance == result.right.grams * result.right.distance
+  claim result.left.grams + result.right.grams == grams
+  tested claim if grams == weight(old group) {
+    result.left.grams == weight(group[..result.cut])
+      and result.right.grams == weight(group[result.cut..])
+  }
 
   (cut, lighter) = split.lighter_side_first(edit group, grams)
+  if cut <= 0 or cut >= group.size { panic("one end of an arm has nothing on it") }
   (left_distance, right_distance) = pivot_distances(lighter, grams - lighter)
   Arm {
     cut,
@@ -42,11 +51,3 @@ fn pivot_distances(left: Grams, right: Grams) -> (Distance, Distance) {
 }
 
 spec fn weight(group: [Trinket]) -> Int { group.sum(trinket => trinket.grams) }
-
-// This weighs the trinkets that really hang from each end, and holds the end's `grams` to that.
-spec fn balances(arm: Arm, group: [Trinket]) -> Bool {
-  0 < arm.cut < group.size
-    and arm.left.grams == weight(group[..arm.cut])
-    and arm.right.grams == weight(group[arm.cut..])
-    and arm.left.grams * arm.left.distance == arm.right.grams * arm.right.distance
-}

@@ -9,6 +9,7 @@ import ./short
 import ./totals { Totals }
 import ./trinket { Trinket, weigh }
 
+// In a group of more trinkets than this, the largest share is tried before any vector is shifted.
 const large_group = 32
 
 // How far below the largest possible share the first search looks, in grams.
@@ -101,6 +102,7 @@ fn long_share(front: [Trinket], front_grams: Int, back: [Trinket], target: Int) 
   }
 }
 
+// Looks only at the shares from `least` to `most`, which takes shorter vectors.
 fn share_between(
   front: [Trinket],
   front_grams: Int,
