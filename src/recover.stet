@@ -6,7 +6,7 @@
 // way. No more than two vectors exist at a time.
 import ./handful
 import ./short
-import ./totals { Totals }
+import ./totals { Totals, word_bits }
 import ./trinket { Trinket, weigh }
 
 // In a group of more trinkets than this, the largest share is tried before any vector is shifted.
@@ -115,10 +115,23 @@ fn share_between(
   by_left_out = front_grams - least < most
   front_totals = Totals.of(front, if by_left_out { front_grams - least } else { most })
   back_totals = Totals.of(back, target - least)
-  var back_share = try back_totals.smallest_from(target - most)
-  loop {
+  var floor = target - most
+  while back_totals.smallest_from(floor) is some(back_share) {
     share = target - back_share
-    if front_totals.has(if by_left_out { front_grams - share } else { share }) { return share }
-    back_share = try back_totals.smallest_from(back_share + 1)
+    front_word = if by_left_out {
+      front_totals.word_from(front_grams - share)
+    } else {
+      front_totals.word_from(share - (word_bits - 1)).reverse_bits()
+    }
+
+    in_both = front_word & back_totals.word_from(back_share)
+    if in_both != 0 {
+      found = share - in_both.trailing_zeros()
+      return if found >= least { found } else { none }
+    }
+
+    floor = back_share + word_bits
   }
+
+  none
 }

@@ -43,3 +43,11 @@ test "weights on both sides of what fits in a lane" {
   heavy = handful.most_grams - each(8, 9, 10)
   expect_plain_subset([2, heavy, 3, 1, 3], each(4, 5), each(Place.all))
 }
+
+// These are too heavy for a short vector, and have too few totals for the first search to find one.
+test "a search that has to widen" {
+  weights =
+    shapes.weights(each(Shape.heavy, Shape.nearly_equal), each(9, 14, 40), 2).map(w => w + 3000)
+  expect_plain_subset(weights, weights[1..].sum() / 2, :start)
+  expect_plain_subset(weights, weights[weights.size - each(2, 4)..].sum(), :end)
+}

@@ -5,7 +5,7 @@
 import cpu/simd512
 import ./trinket { Grams, Trinket }
 
-const word_bits = 64
+pub const word_bits = 64
 
 // Only the totals from 0 to `limit` are known. The words stop early if no subset gets that far.
 pub type Totals { words: List<u64>, pub readonly limit: Int } where words.size > 0 and limit >= 0
@@ -49,11 +49,13 @@ pub fn Totals.of(group: [Trinket], limit: Int) -> Totals {
   Totals(group.map(trinket => trinket.grams), limit)
 }
 
-pub fn Totals.has(self, total: Int) -> Bool {
-  require 0 <= total <= @limit
-
-  index = total / word_bits
-  index < @words.size and (@words[index] >> (total % word_bits)) & 1 == 1
+// Returns the bits for `start` and the 63 totals above it. Any that are over the limit mean
+// nothing.
+pub fn Totals.word_from(self, start: Int) -> u64 {
+  index = start.floor_div(word_bits)
+  bits = start.floor_mod(word_bits)
+  (word, above) = (@words.get(index) else 0, @words.get(index + 1) else 0)
+  (word >> bits) | ((above <<% 1) <<% (word_bits - 1 - bits))
 }
 
 // Returns the largest total that's at most `ceiling`. There always is one, since 0 is a total.

@@ -13,6 +13,8 @@ fn plain_totals(weights: [Int], limit: Int) -> List<Bool> {
   made
 }
 
+fn Totals.has(self, total: Int) -> Bool { @word_from(total) & 1 == 1 }
+
 fn expect_plain_totals(weights: [Grams], limit: Int) {
   totals = Totals(weights, limit)
   made = plain_totals(weights.map(weight => Int(weight)), limit)
@@ -27,6 +29,13 @@ fn expect_plain_totals(weights: [Grams], limit: Int) {
   for total, is_made in reverse made {
     if is_made { smallest = total }
     expect totals.smallest_from(total) == smallest
+  }
+
+  for start in -70..limit - 62 by 7 {
+    word = totals.word_from(start)
+    for k in 0..64 {
+      expect ((word >> k) & 1 == 1) == (start + k >= 0 and made[start + k])
+    }
   }
 }
 
