@@ -5,6 +5,10 @@
   would have to be at the very end of the arm, so a weight of 0 is refused.
 - **Is a kilogram a limit?** It's read as the size of the spec's timing example, as is two thousand
   trinkets. Heavier trinkets and larger drawers are accepted.
+- **Does every arm need a whole bit vector?** The spec has the vector find "every total a group can
+  make". It's read as the way to search, so shifts that can't change the answer are left out. A large
+  group stops once the vectors of a part of it show that half can be made, and a group of two or
+  three, whose heaviest trinket always hangs alone, needs none.
 
 ## Rules that must always hold
 1. Every trinket in my drawer hangs exactly once, and nothing else does.
@@ -17,8 +21,8 @@
    vector for each trinket.
 
 ## Other rules
-- The lighter side of an arm hangs on the left. If several splits are equally even, any may be used,
-  but the same drawer always gets the same plan.
+- The lighter side of an arm hangs on the left. Of equally even splits, the one that's used is the one
+  that src/plain.tests picks, so the same drawer always gets the same plan, on any number of cores.
 - Two lines with the same name are two trinkets.
 - A drawer has no comments: `#2 pencil: 5` is a trinket. A name may have colons, since the weight
   follows the last one, but no control characters.

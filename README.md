@@ -38,32 +38,51 @@ read from standard input. This makes up two thousand trinkets:
     awk 'BEGIN { for (i = 1; i <= 2000; i++) print "trinket " i ": " 1 + int(rand() * 1000) }' | tmp/main
 
 The exit code is 1 for a mistake in the drawer, 2 for a wrong command line or a file that can't be
-read, 101 if the plan couldn't be written, and 102 if memory ran out.
+read, 101 if the plan couldn't be written, and 102 if memory ran out. The plan is printed as it's
+designed, so after 101 or 102 a part of it may have been printed.
 
 ## How it works
 | File | What it does |
 |-|-|
 | src/totals.stet | Finds a group's totals, by shifting one bit vector by each weight and ORing it back in |
-| src/split.stet | Picks the total nearest to half. To find who makes it, it halves the group again and again, with no more than two vectors at a time |
-| src/mobile.stet | Splits down to single trinkets, and places the pivots |
-| src/drawer.stet, src/plan.stet | Read the drawer, and draw the tree |
+| src/short.stet | The same vector at a fixed length, for totals under 4,096 g, which is nearly all that's needed |
+| src/split.stet | Picks the total nearest to half. In a large group it tries half itself first |
+| src/recover.stet | Finds who makes a total, by halving the group again and again, with no more than two vectors at a time |
+| src/handful.stet | Finds who makes a total among up to eight trinkets |
+| src/mobile.stet | Hangs a group from one arm, and places its pivot |
+| src/drawer.stet, src/quick_line.stet | Read the drawer, and its commonest kind of line quickly |
+| src/plan.stet, src/page.stet | Split down to single trinkets, and draw the tree in sections. From 3,000 trinkets, main does that on all cores |
 
-Two thousand trinkets of up to a kilogram take 10 to 30 ms and under 2 MB. The vectors need up to a
-bit for each gram in the drawer, and time grows with that weight times the number of trinkets.
+These are for trinkets of up to a kilogram in no particular order, with the plan written to a file on
+a machine with four cores. They're about the same whether the weights are spread evenly, are in steps
+of 5 g, or are of a dozen kinds.
+
+| Trinkets | Time | Memory |
+|-|-|-|
+| 2,000 | 1 to 2 ms | 2.1 MB |
+| 50,000 | 7 to 9 ms, or 14 to 21 ms on one core | under 6 MB |
+
+A group that can't be split in half needs a whole vector. That takes up to a bit for each gram in the
+group, and time that grows with its weight times the number of different weights.
 
 ## What's proved
-For any trinkets, in the mobile that's designed for them:
-- Every trinket hangs exactly once, and nothing else does.
-- Every arm balances exactly: the weight of all that hangs from an end, times that end's distance, is
-  the same on both sides.
+Of each arm that's designed:
+- Its two weights add up to the load that it was given.
+- It balances exactly: weight times distance is the same on both sides. That relies on the divisor
+  that reduces the fraction, which is checked on every call.
 
-A drawer that's accepted is also proved to have at least one trinket, and a total that doesn't
-overflow. It's checked on every run that each arm has something on both ends, and its pivot between
-them.
+A drawer that's accepted is also proved to have at least one trinket, and a total that's the sum of
+their weights and doesn't overflow. It's checked on every run that each arm has something on both
+ends, and its pivot between them.
 
 ## What's only tested
+- That every trinket hangs exactly once, and that the weight given for an end is that of the trinkets
+  that really hang from it. Both are tested claims in src/mobile.stet.
 - That each split is the most even one. It's compared with trying every subset on groups of up to
-  twelve, and with a plain search on every arm of mobiles of two thousand.
+  twelve, and with a plain search or the weights' common divisor on every arm of mobiles of 2,000 and
+  50,000.
+- That the plan is exactly the one that the plain version in src/plain.tests gives, on twelve shapes
+  of drawer and however it's cut into sections.
 - That the search finishes, and how long it takes. Memory was measured by hand.
-- That the drawer is read correctly, and that the printed plan shows the mobile that was designed.
+- That the drawer is read correctly, and that the printed plan shows the arms that were designed.
   test/full_size.py reads plans back, and holds them to all of the rules above.

@@ -1,6 +1,6 @@
 // Designs a mobile an arm at a time: splits the arm's trinkets, and places its pivot.
 import ./split
-import ./trinket { Grams, Trinket, weigh }
+import ./trinket { Grams, Trinket }
 
 // The trinkets before `cut` hang from the left end, and the rest from the right.
 pub data Arm { cut: Size, left: End, right: End }

@@ -1,4 +1,5 @@
 import ./plain { SmallGroup }
+import ./trinket { weigh }
 
 fn numbered(weights: [Int]) -> List<Trinket> {
   List.filled_by(weights.size, i => Trinket { name_at: i, grams: weights[i] })
