@@ -51,3 +51,27 @@ test "a search that has to widen" {
   expect_plain_subset(weights, weights[1..].sum() / 2, :start)
   expect_plain_subset(weights, weights[weights.size - each(2, 4)..].sum(), :end)
 }
+
+// The weights are over twice the target in all, so it's the target that picks the vector. Only the
+// front can make it if `share` is all of it, and only the back if that's 0.
+test "targets at which one length of vector gives way to the next" {
+  target = each(short.bits_in_16, short.bits_in_32, short.bits_in_64) + each(-1, 0, 1)
+  share = each(0, 1, 64, target - 1, target)
+  (front, back) = (weights_making(share), weights_making(target - share))
+  expect_plain_subset(front + back, target, each(Place.all))
+  expect_plain_subset(front + back, target + 2, :start)
+}
+
+// Returns five weights, of which only the last is light enough to be in a short vector.
+fn weights_making(total: Int) -> List<Int> {
+  [5000, 5001, 5002, 5003, if total == 0 { 5004 } else { total }]
+}
+
+// A heavy target is still found with a short vector if the front weighs nearly the same.
+test "a front that's heavier or lighter than the target by about the longest short vector" {
+  excess = each(-1, 1) * (short.bits_in_64 + each(-2, -1, 0, 1))
+  (front, left_out) = ([9000, 1, 9001, 4095, 9003], each(0, 1, 4095, 4096))
+  target = front.sum() - excess
+  back = [40_000, 40_001, 40_002, 40_003, max(left_out - excess, 1)]
+  expect_plain_subset(front[..] + back, target, :start)
+}

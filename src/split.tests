@@ -81,3 +81,12 @@ test "it picks the same split as the plain version" (shape: Shape, size: GroupSi
 test "it does so for each shape of drawer" {
   expect_plain_split(shapes.weights(each(Shape.all), each(5, 8, 9, 16, 17, 33, 70), 1))
 }
+
+// The best split is `below` grams short of half, so it's the last bit or near the last word.
+test "halves at which one length of vector gives way to the next" {
+  half = each(short.bits_in_16, short.bits_in_32, short.bits_in_64) + each(-1, 0, 1)
+  (below, odd) = (each(0, 1, 63, 64), each(0, 1))
+  weights = [200, half + below + odd - 500, 500, half - below - 200]
+  expect difference(weights) == 2 * below + odd
+  expect_plain_split(weights)
+}
