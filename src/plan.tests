@@ -1,3 +1,5 @@
+import random
+import tasks
 import ./drawer
 import ./plain
 import ./shapes { Shape }
@@ -69,4 +71,35 @@ test "the plan is the plain version's, however it's cut into sections" (
   section_size: DrawerSize,
 ) {
   expect_plain_plan(shapes.weights(shape, size, seed), section_size)
+}
+
+// A vector for half of two thousand trinkets is some 60 KB, so one for each would be 120 MB.
+fn expect_little_memory(weights: [Int]) {
+  trinkets = weights.map(grams => Trinket { name_at: 0, grams })
+  lines = tasks.isolated(limits: tasks.Limits { memory: 1 << 20 }, () => {
+    var plan = Plan(trinkets, weights.sum()), count = 0
+    while plan.next() is some(section) {
+      count += section.draw("bead\n").count(byte => byte == '\n')
+    }
+
+    count
+  })
+
+  expect lines == 4 + 2 * weights.size - 1
+}
+
+test "two thousand trinkets are hung in a megabyte" {
+  set_time_limit(120s)
+  expect_little_memory(shapes.weights(each(Shape.spread, Shape.lightest_first), 2000, 1))
+}
+
+// Most drawers never need a whole vector. Here every total is a multiple of 3 or one more, and half
+// is neither, so all the searches have to run to their ends.
+test "so are two thousand that can't be split in half" {
+  set_time_limit(120s)
+  var rng = random.new(1)
+  var weights = List.filled_by(1998, _ => 3 * rng.between(1, 333))
+  weights.extend([1, if weights.sum() % 2 == 0 { 3 } else { 6 }])
+  expect weights.sum() % 6 == 4
+  expect_little_memory(weights)
 }
