@@ -2,9 +2,11 @@
 //
 // Four trinkets have sixteen subsets, whose weights fit in the lanes of one vector, so they can all
 // be compared with a target at once.
+part proofs/handful
+
 import cpu/simd512
-import ./recover { Place }
-import ./trinket { Trinket }
+import ./recover { Place, is_gathered }
+import ./trinket { Trinket, weight }
 
 pub const most_trinkets = 8
 
@@ -44,11 +46,17 @@ fn layout(slots: [Slot]) -> Layout {
 
 pub simd fn gather(edit group: [Trinket], target: Int, place: Place) -> Int? {
   require group.size <= most_trinkets, 0 <= target <= most_grams
+  claim is_permutation(group, old group)
+  claim if result is some(cut) { is_gathered(group, cut, target, place) }
 
   simd512.enable()
   Layout { slots, used } = layout_by_size[group.size]
   var weights = [Weight(0); 8], before = [Trinket { name_at: 0, grams: 1 }; most_trinkets]
   for i, trinket in group {
+    invariant before[..i] == group[..i]
+    invariant every j in 0..i { weights[Int(slots[j])] == group[j].grams }
+    invariant every slot in 0..8 { weights[slot] == 0 or has(Int(used), slot) }
+
     weights[Int(slots[i])] = Weight(trinket.grams)
     before[i] = trinket
   }
@@ -62,24 +70,73 @@ pub simd fn gather(edit group: [Trinket], target: Int, place: Place) -> Int? {
     ((try front.subset(share)) << 4) | (try back.subset(i32(target) - share))
   }
 
-  // Which way a trinket goes can't be predicted, so its place is worked out without a branch.
   first = (if place is :start { chosen } else { ~chosen }) & Int(used)
   cut = first.count_ones()
+  spec order = slots[..group.size]
+  prove cut == order.count(slot => has(first, Int(slot))) by { cases group.size }
+  prove target
+    == subset_weight(chosen >> 4, weights[7], weights[6], weights[5], weights[4])
+      + subset_weight(chosen & 15, weights[3], weights[2], weights[1], weights[0])
+  prove picked_weight(before, slots, chosen, group.size) == target by {
+    cases group.size
+    unfold picked_weight(before, slots, chosen, group.size) 9
+  }
+
+  prove every i in 0..group.size {
+    has(first, Int(slots[i])) == (has(chosen, Int(slots[i])) == (place is :start))
+  } by {
+    cases group.size
+  }
+
+  proof picks_or_leaves(before, slots, chosen, first, place is :start, group.size)
+  prove before[..group.size] == group
+  put_first(edit group, before, slots, first, cut)
+  cut
+}
+
+// Fills the group from `before`, starting with the `cut` trinkets whose slots are in `first`.
+inline fn put_first(
+  edit group: [Trinket],
+  before: [Trinket; most_trinkets],
+  slots: [Slot; most_trinkets],
+  first: Int,
+  cut: Int,
+) {
+  proved require group.size <= most_trinkets
+  proved require cut == slots[..group.size].count(slot => has(first, Int(slot)))
+  claim is_permutation(group, before[..group.size])
+  claim weight(group[..cut]) == picked_weight(before, slots, first, group.size)
+
+  // Which way a trinket goes can't be predicted, so its place is worked out without a branch.
   var placed_first = 0
   for i in 0..group.size {
+    invariant placed_first == slots[..i].count(slot => has(first, Int(slot)))
+    invariant placed_first <= cut and cut + i - placed_first <= group.size
+    invariant is_permutation(
+      group[..placed_first] + group[cut..cut + i - placed_first],
+      before[..i],
+    )
+    invariant weight(group[..placed_first]) == picked_weight(before, slots, first, i)
+
+    spec (left, right) = (group[..placed_first], group[cut..cut + i - placed_first])
     is_first = (first >> Int(slots[i])) & 1
+    prove if is_first == 1 { placed_first < cut } else { cut + i - placed_first < group.size }
     place_if_last = cut + i - placed_first
     group[place_if_last + is_first * (placed_first - place_if_last)] = before[i]
     placed_first += is_first
+    prove group[..placed_first] == if is_first == 1 { left + [before[i]] } else { left }
+    prove group[cut..cut + i + 1 - placed_first]
+      == if is_first == 1 { right } else { right + [before[i]] }
   }
-
-  cut
 }
 
 // The weight of each subset of four slots, and of its part in the front pair.
 type Four { totals: [Total; 16], front_totals: [Total; 16], grams: Total }
 
 inline fn Four.of(a: Weight, b: Weight, c: Weight, d: Weight) -> Four {
+  claim every k in 0..16 { result.totals[k] == subset_weight(k, a, b, c, d) }
+  claim result.grams == a + b + c + d
+
   var totals = [Total(0); 16], front_totals = [Total(0); 16]
   for k in 0..16 {
     front = (a & has_slot[3][k]) + (b & has_slot[2][k])
@@ -101,6 +158,9 @@ const has_slot: [[i32; 16]; 4] = [
 // As in recover.gather, it looks for the lighter of the subset and what that leaves out, and gives
 // the front pair the largest share. Of two equal weights in a pair, it takes the first.
 inline fn Four.subset(self, target: i32) -> Int? {
+  proved require every k in 0..16 { @totals[k] + @totals[15 - k] == @grams }
+  claim if result is some(k) { 0 <= k < 16 and @totals[k] == target }
+
   by_left_out = @grams - target < target
   wanted = min(target, @grams - target)
   var best = i32(-1)

@@ -7,6 +7,7 @@ import io
 import system
 import ./drawer
 import ./plan { Plan }
+import ./trinket { weight }
 
 // Prints a plan for hanging a drawer of trinkets as a balanced mobile.
 data Options {
@@ -23,6 +24,8 @@ fn read_drawer(path: Path?) -> List<u8> {
 const threads_from = 3000
 
 fn print_plan(take parsed: drawer.Drawer) {
+  proved require parsed.trinkets.size > 0, parsed.grams == weight(parsed.trinkets)
+
   drawer.Drawer { names, trinkets, grams } = take parsed
   use_threads = trinkets.size >= threads_from
   var plan = Plan(trinkets, grams)

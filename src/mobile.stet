@@ -1,6 +1,6 @@
 // Designs a mobile an arm at a time: splits the arm's trinkets, and places its pivot.
 import ./split
-import ./trinket { Grams, Trinket }
+import ./trinket { Grams, Trinket, weight }
 
 // The trinkets before `cut` hang from the left end, and the rest from the right.
 pub data Arm { cut: Size, left: End, right: End }
@@ -15,18 +15,17 @@ pub type Distance = Int where it >= 1
 // Hangs a group that weighs `grams` from one arm, and puts the left end's trinkets first.
 pub fn hang(edit group: [Trinket], grams: Int) -> Arm {
   require group.size >= 2
+  proved require grams == weight(group)
 
   // Every trinket hangs from exactly one end, and nothing else does.
-  tested claim is_permutation(group, old group)
+  claim is_permutation(group, old group)
   claim 0 < result.cut < group.size
 
   // The arm balances, and each end's `grams` is the weight of the trinkets that really hang there.
   claim result.left.grams * result.left.distance == result.right.grams * result.right.distance
   claim result.left.grams + result.right.grams == grams
-  tested claim if grams == weight(old group) {
-    result.left.grams == weight(group[..result.cut])
-      and result.right.grams == weight(group[result.cut..])
-  }
+  claim result.left.grams == weight(group[..result.cut])
+  claim result.right.grams == weight(group[result.cut..])
 
   (cut, lighter) = split.lighter_side_first(edit group, grams)
   if cut <= 0 or cut >= group.size { panic("one end of an arm has nothing on it") }
@@ -49,5 +48,3 @@ fn pivot_distances(left: Grams, right: Grams) -> (Distance, Distance) {
   if left % common != 0 or right % common != 0 { panic("the gcd doesn't divide the weights") }
   (right / common, left / common)
 }
-
-spec fn weight(group: [Trinket]) -> Int { group.sum(trinket => trinket.grams) }

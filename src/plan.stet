@@ -2,7 +2,7 @@
 // it's designed, so neither the whole mobile nor the whole plan is ever in memory.
 import ./mobile
 import ./page { Page }
-import ./trinket { Trinket }
+import ./trinket { Trinket, weight }
 
 const legend = """
   Each ┬ is an arm, with its left end listed first. Its pivot is measured from the
@@ -20,18 +20,40 @@ const section_bytes = 260 * 1024
 // side by side. `waiting` has the branches that haven't been begun, with the next one last.
 pub type Plan { trinkets: List<Trinket>, waiting: List<Branch>, section_size: Int }
   where section_size >= 1
+  claim share_out(@waiting, @trinkets)
+
+// True if the branches lie end to end from the last trinket back, and each has its true weight.
+spec fn share_out(branches: [Branch], trinkets: [Trinket]) -> Bool {
+  every i, branch in branches {
+    branch.end == (if i == 0 { trinkets.size } else { branches[i - 1].start })
+      and branch.start >= start_of(branches, trinkets)
+      and is_loaded(branch, trinkets)
+  }
+}
+
+spec fn is_loaded(branch: Branch, trinkets: [Trinket]) -> Bool {
+  branch.start < branch.end <= trinkets.size
+    and branch.grams == weight(trinkets[branch.start..branch.end])
+}
+
+spec fn start_of(branches: [Branch], trinkets: [Trinket]) -> Int {
+  if branches.last() is some(branch) { branch.start } else { trinkets.size }
+}
 
 // `page` has the lines before the branch's own, and has begun its first.
 type Branch { page: Page, start: Size, end: Size, grams: Int }
 
 // A branch of a few trinkets, and the arms that are listed just above it.
 pub type Section { page: Page, group: List<Trinket>, grams: Int }
+  claim @grams == weight(@group)
 
 pub fn Plan.new(
   take trinkets: List<Trinket>,
   grams: Int,
   section_size: Int = usual_section_size,
 ) -> Plan {
+  proved require trinkets.size > 0, grams == weight(trinkets)
+
   var page = Page()
   page.add_text(heading(trinkets.size, grams))
   Plan { waiting: [Branch { page, start: 0, end: trinkets.size, grams }], trinkets, section_size }
@@ -40,7 +62,15 @@ pub fn Plan.new(
 pub fn Plan.next(edit self) -> Section? {
   var branch = try @waiting.pop()
   while branch.end - branch.start > @section_size {
+    invariant share_out(@waiting, @trinkets)
+    invariant branch.end == start_of(@waiting, @trinkets) and is_loaded(branch, @trinkets)
+
+    spec before = @trinkets
     arm = mobile.hang(edit @trinkets[branch.start..branch.end], branch.grams)
+    prove every other in @waiting {
+      @trinkets[other.start..other.end] == before[other.start..other.end]
+    }
+
     branch.page.add_arm(arm)
     branch.page.begin_left()
 
@@ -71,6 +101,9 @@ fn heading(count: Int, grams: Int) -> Text {
 
 // The caller has begun the branch's first line.
 fn draw_branch(edit page: Page, names: [u8], edit group: [Trinket], grams: Int) {
+  proved require grams == weight(group)
+  claim is_permutation(group, old group)
+
   if group is [only] { return page.add_trinket(names, only) }
 
   arm = mobile.hang(edit group, grams)

@@ -7,7 +7,7 @@
 import ./handful
 import ./short
 import ./totals { Totals, word_bits }
-import ./trinket { Trinket, weigh }
+import ./trinket { Trinket, weigh, weight }
 
 // In a group of more trinkets than this, the largest share is tried before any vector is shifted.
 const large_group = 32
@@ -20,11 +20,20 @@ pub table Place | opposite: Place {
   end           | :start
 }
 
+// True if `cut` divides the group so that the part at `place` weighs `target`.
+pub spec fn is_gathered(group: [Trinket], cut: Int, target: Int, place: Place) -> Bool {
+  0 <= cut <= group.size
+    and target == if place is :start { weight(group[..cut]) } else { weight(group[cut..]) }
+}
+
 // Moves a subset that weighs `target` to one end of a group that weighs `grams`. Both it and the
 // rest keep their order. Returns the index where they meet, or none, with nothing moved, if there's
 // no such subset.
 pub fn gather(edit group: [Trinket], grams: Int, target: Int, place: Place) -> Int? {
   require 0 <= target <= grams
+  proved require grams == weight(group)
+  claim is_permutation(group, old group)
+  claim if result is some(cut) { is_gathered(group, cut, target, place) }
 
   // It takes shorter vectors to find the trinkets that are left out.
   if grams - target < target {
@@ -64,10 +73,21 @@ fn gather_shares(
   share: Int,
   place: Place,
 ) -> Int? {
+  proved require grams == weight(group), front_grams == weight(group[..group.size / 2])
+  claim is_permutation(group, old group)
+  claim if result is some(cut) {
+    is_gathered(group, cut, target, place)
+  } else {
+    front_grams == weight(group[..group.size / 2])
+  }
+
   middle = group.size / 2
   front_cut = try gather(edit group[..middle], front_grams, share, place)
   back_cut = try gather(edit group[middle..], grams - front_grams, target - share, place)
+  spec (front, back) = (group[..middle], group[middle..])
   group[front_cut..middle + back_cut].rotate_left(middle - front_cut)
+  prove group[..front_cut + back_cut] == front[..front_cut] + back[..back_cut]
+  prove group[front_cut + back_cut..] == front[front_cut..] + back[back_cut..]
   front_cut + back_cut
 }
 

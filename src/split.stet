@@ -3,11 +3,15 @@ import ./handful
 import ./recover
 import ./short
 import ./totals { Totals }
-import ./trinket { Trinket }
+import ./trinket { Trinket, weight }
 
 // Moves the lighter side of the most even split to the start of a group that weighs `grams`, and
 // returns that side's size and weight. Each side keeps its trinkets in their order.
 pub fn lighter_side_first(edit group: [Trinket], grams: Int) -> (Int, Int) {
+  proved require grams == weight(group)
+  claim is_permutation(group, old group)
+  claim 0 <= result.0 <= group.size and result.1 == weight(group[..result.0])
+
   if group.size == 2 {
     // There's only one split.
     lighter = Int(group[1].grams < group[0].grams)
