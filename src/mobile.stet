@@ -12,6 +12,16 @@ pub data End { grams: Grams, distance: Distance }
 // distances matters, so whole numbers can give it exactly.
 pub type Distance = Int where it >= 1
 
+// The rules for an arm, in terms of the trinkets that hang from it.
+pub spec fn is_right_for(arm: Arm, group: [Trinket]) -> Bool {
+  if not (0 < arm.cut < group.size) { return false }
+
+  (left, right) = (weight(group[..arm.cut]), weight(group[arm.cut..]))
+  arm.left.grams == left
+    and arm.right.grams == right
+    and left * arm.left.distance == right * arm.right.distance
+}
+
 // Hangs a group that weighs `grams` from one arm, and puts the left end's trinkets first.
 pub fn hang(edit group: [Trinket], grams: Int) -> Arm {
   require group.size >= 2

@@ -2,6 +2,9 @@
 //
 // Most parts of a line are short, and their lengths can't be predicted. So each is written as a
 // block of a fixed size, and the next part overwrites whatever wasn't needed.
+//
+// For the proofs, a page also knows which trinkets it still has to draw. It only takes the line
+// that's due, and can't be finished until nothing is.
 import masks
 import ./mobile { Arm }
 import ./trinket { Trinket }
@@ -13,17 +16,39 @@ const name_block = 32
 const line_room = 256
 
 // Only `text[..size]` and `margin[..margin_size]` are in use. The margin has a column for each arm
-// that the current line hangs from.
-pub type Page { text: List<u8>, size: Size, margin: List<u8>, margin_size: Size }
-
-pub fn Page.new() -> Page {
-  Page { text: [], size: 0, margin: List.filled(margin_block, u8(0)), margin_size: 0 }
+// that the current line hangs from. `due` has the trinkets of each branch that's still to be drawn,
+// with the next one first.
+pub type Page {
+  text: List<u8>,
+  size: Size,
+  margin: List<u8>,
+  margin_size: Size,
+  pub readonly due: ProofOnly<List<List<Trinket>>>,
 }
 
-// Returns an empty page that's at the same place in the tree.
-pub fn Page.blank_copy(self) -> Page { Page { ..self, text: [], size: 0 } }
+pub fn Page.new(trinkets: ProofOnly<[Trinket]>) -> Page {
+  Page {
+    text: [],
+    size: 0,
+    margin: List.filled(margin_block, u8(0)),
+    margin_size: 0,
+    due: proof_only([trinkets]),
+  }
+}
+
+// Leaves the right end of the latest arm to an empty page that's at the same place in the tree.
+pub fn Page.split_off_right(edit self) -> Page {
+  proved require @due.size == 2
+  claim @due == [(old @due)[0]] and result.due == [(old @due)[1]]
+
+  right = Page { ..self, text: [], size: 0, due: proof_only(@due[1..]) }
+  @due = proof_only(@due[..1])
+  right
+}
 
 pub fn Page.into_bytes(take self) -> List<u8> {
+  proved require @due.size == 0
+
   var text = take @text
   text.truncate(@size)
   text
@@ -38,6 +63,10 @@ pub fn Page.add_text(edit self, text: Str) {
 }
 
 pub fn Page.add_trinket(edit self, names: [u8], trinket: Trinket) {
+  proved require @due.size > 0 and @due[0] == [trinket]
+  claim @due == (old @due)[1..]
+
+  @due = proof_only(@due[1..])
   rest = names[trinket.name_at..]
   ends = if rest.size >= name_block { masks.bitmask_x32(k => rest[k] == '\n') } else { 0 }
   name_size = if ends != 0 { ends.trailing_zeros() } else { rest.find_or_end('\n') }
@@ -56,7 +85,12 @@ pub fn Page.add_trinket(edit self, names: [u8], trinket: Trinket) {
 }
 
 // The fraction is exact. The percentage is rounded, and is there for someone with a ruler.
-pub fn Page.add_arm(edit self, arm: Arm) {
+pub fn Page.add_arm(edit self, arm: Arm, group: ProofOnly<[Trinket]>) {
+  proved require @due.size > 0 and is_permutation(group, @due[0])
+  proved require mobile.is_right_for(arm, group)
+  claim @due == [group[..arm.cut], group[arm.cut..]] + (old @due)[1..]
+
+  @due = proof_only([group[..arm.cut], group[arm.cut..]] + @due[1..])
   Arm { left, right, .. } = arm
   length = left.distance + right.distance
   per_mille = thousandths(left.distance, length)

@@ -34,18 +34,22 @@ spec fn share_out(branches: [Branch], trinkets: [Trinket]) -> Bool {
 spec fn is_loaded(branch: Branch, trinkets: [Trinket]) -> Bool {
   branch.start < branch.end <= trinkets.size
     and branch.grams == weight(trinkets[branch.start..branch.end])
+    and branch.page.due == [trinkets[branch.start..branch.end]]
 }
 
 spec fn start_of(branches: [Branch], trinkets: [Trinket]) -> Int {
   if branches.last() is some(branch) { branch.start } else { trinkets.size }
 }
 
+// The trinkets that aren't in a section yet.
+spec fn Plan.remaining(self) -> [Trinket] { @trinkets[start_of(@waiting, @trinkets)..] }
+
 // `page` has the lines before the branch's own, and has begun its first.
 type Branch { page: Page, start: Size, end: Size, grams: Int }
 
 // A branch of a few trinkets, and the arms that are listed just above it.
 pub type Section { page: Page, group: List<Trinket>, grams: Int }
-  claim @grams == weight(@group)
+  claim @grams == weight(@group) and @page.due == [@group]
 
 pub fn Plan.new(
   take trinkets: List<Trinket>,
@@ -53,29 +57,41 @@ pub fn Plan.new(
   section_size: Int = usual_section_size,
 ) -> Plan {
   proved require trinkets.size > 0, grams == weight(trinkets)
+  claim result.remaining() == trinkets
 
-  var page = Page()
+  var page = Page(proof_only(trinkets))
   page.add_text(heading(trinkets.size, grams))
   Plan { waiting: [Branch { page, start: 0, end: trinkets.size, grams }], trinkets, section_size }
 }
 
 pub fn Plan.next(edit self) -> Section? {
+  // The sections cover the drawer once: each takes some of what remains, until nothing does.
+  claim if result is some(section) {
+    section.group.size > 0 and is_permutation(section.group + @remaining(), (old self).remaining())
+  } else {
+    (old self).remaining().size == 0 and @remaining().size == 0
+  }
+
   var branch = try @waiting.pop()
   while branch.end - branch.start > @section_size {
     invariant share_out(@waiting, @trinkets)
     invariant branch.end == start_of(@waiting, @trinkets) and is_loaded(branch, @trinkets)
+    invariant is_permutation(@trinkets[branch.start..], (old self).remaining())
 
     spec before = @trinkets
     arm = mobile.hang(edit @trinkets[branch.start..branch.end], branch.grams)
+    prove @trinkets[branch.start..] == @trinkets[branch.start..branch.end] + before[branch.end..]
+    prove before[branch.start..] == before[branch.start..branch.end] + before[branch.end..]
+    prove is_permutation(@trinkets[branch.start..], before[branch.start..])
     prove every other in @waiting {
       @trinkets[other.start..other.end] == before[other.start..other.end]
     }
 
-    branch.page.add_arm(arm)
+    branch.page.add_arm(arm, proof_only(@trinkets[branch.start..branch.end]))
     branch.page.begin_left()
 
     cut = branch.start + arm.cut
-    var page = branch.page.blank_copy()
+    var page = branch.page.split_off_right()
     page.begin_right()
     @waiting.push(Branch { page, start: cut, end: branch.end, grams: arm.right.grams })
     (branch.end, branch.grams) = (cut, arm.left.grams)
@@ -101,13 +117,13 @@ fn heading(count: Int, grams: Int) -> Text {
 
 // The caller has begun the branch's first line.
 fn draw_branch(edit page: Page, names: [u8], edit group: [Trinket], grams: Int) {
-  proved require grams == weight(group)
-  claim is_permutation(group, old group)
+  proved require grams == weight(group), page.due.size > 0 and page.due[0] == group
+  claim page.due == (old page.due)[1..]
 
   if group is [only] { return page.add_trinket(names, only) }
 
   arm = mobile.hang(edit group, grams)
-  page.add_arm(arm)
+  page.add_arm(arm, proof_only(group))
   page.begin_left()
   draw_branch(edit page, names, edit group[..arm.cut], arm.left.grams)
   page.begin_right()
