@@ -2,7 +2,11 @@
 //
 // Bit t is set if a subset weighs t. At first only bit 0 is, for the empty subset. A new weight may
 // be left out or added, so the vector is shifted up by that weight and ORed back into itself.
+part proofs/totals
+
 import cpu/simd512
+import ./bits as vector { is_set }
+import ./subsets { can_make, has_total }
 import ./trinket { Grams, Trinket }
 
 pub const word_bits = 64
@@ -10,16 +14,36 @@ pub const word_bits = 64
 // Only the totals from 0 to `limit` are known. The words stop early if no subset gets that far.
 pub type Totals { words: List<u64>, pub readonly limit: Int } where words.size > 0 and limit >= 0
 
+pub spec fn Totals.has_bit_for(self, total: Int) -> Bool { is_set(@words, total) }
+
 pub fn Totals.new(weights: [Grams], limit: Int) -> Totals {
   require limit >= 0
+
+  // A bit is set just when a subset makes that total.
+  claim every total in 0..=limit { result.has_bit_for(total) == can_make(weights, total) }
+  claim result.limit == limit
 
   usable = bundles(weights, limit)
   top = min(usable.sum(), limit)
   var words = List.filled(top / word_bits + 1, u64(0)), reach = 0
   words[0] = 1
-  for weight in usable {
+  for i, weight in usable {
+    invariant words.size == top / word_bits + 1 and reach == min(usable[..i].sum(), top)
+    invariant every total in 0..=limit { is_set(words, total) == can_make(usable[..i], total) }
+
+    spec before = words
     reach = min(reach + weight, top)
     or_shifted(edit words[..reach / word_bits + 1], weight)
+    prove every total in 0..=limit { is_set(words, total) == can_make(usable[..i + 1], total) } by {
+      prove usable[..i + 1][..i] == usable[..i]
+      subsets.is_in_range(usable[..i + 1], total)
+      subsets.is_in_range(usable[..i], total - weight)
+      prove is_set(before, total - weight) == can_make(usable[..i], total - weight)
+      prove if total / 64 <= reach / 64 {
+        is_set(words[..reach / 64 + 1], total)
+          == (is_set(before, total) or is_set(before, total - weight))
+      }
+    }
   }
 
   Totals { words, limit }
@@ -31,59 +55,112 @@ pub fn Totals.new(weights: [Grams], limit: Int) -> Totals {
 // A weight over the limit is in no total that matters, so it takes neither room nor time. Going
 // from light to heavy keeps the part of the vector that's in use short for as long as possible.
 fn bundles(weights: [Grams], limit: Int) -> List<Grams> {
+  claim every total in 0..=limit { can_make(result, total) == can_make(weights, total) }
+
+  light = weights.filter(weight => weight <= limit).sorted()
+  runs = light.chunks_by(weight => weight)
   var made = List<Grams>()
-  for equal in weights.filter(weight => weight <= limit).sorted().chunks_by(weight => weight) {
+  for i, equal in runs {
+    invariant have_same_totals(made, runs[..i].flat_map(run => run), limit)
+
+    spec done = runs[..i].flat_map(run => run)
+    prove are_equal(equal)
     var left = equal.size, count = 1
     while left > 0 {
+      invariant left <= equal.size and count == equal.size - left + 1
+      invariant have_same_totals(made, done + equal[..equal.size - max(left, 0)], limit)
+
+      proof add_bundle(made, done, equal, count - 1, min(count, left), limit)
       bundle = min(count, left) * equal[0]
       if bundle <= limit { made.push(bundle) }
       left -= count
       count *= 2
     }
+
+    prove runs[..i + 1].flat_map(run => run) == done + equal
   }
 
-  made.sorted()
+  prove runs.flat_map(run => run) == light
+  spec unsorted = made
+  sorted = made.sorted()
+  prove every total in 0..=limit { can_make(sorted, total) == can_make(weights, total) } by {
+    subsets.order_is_ignored(sorted, unsorted, total)
+    subsets.order_is_ignored(light, weights.filter(weight => weight <= limit), total)
+    heavy_ones_are_unused(weights, limit, total)
+  }
+
+  sorted
 }
 
 pub fn Totals.of(group: [Trinket], limit: Int) -> Totals {
+  claim every total in 0..=limit { result.has_bit_for(total) == has_total(group, total) }
+  claim result.limit == limit
+
   Totals(group.map(trinket => trinket.grams), limit)
 }
 
 // Returns the bits for `start` and the 63 totals above it. Any that are over the limit mean
 // nothing.
 pub fn Totals.word_from(self, start: Int) -> u64 {
+  claim every k in 0..word_bits { has_bit(result, k) == @has_bit_for(start + k) }
+
   index = start.floor_div(word_bits)
   bits = start.floor_mod(word_bits)
   (word, above) = (@words.get(index) else 0, @words.get(index + 1) else 0)
+  proof vector.shifted_down(word, above, bits)
   (word >> bits) | ((above <<% 1) <<% (word_bits - 1 - bits))
 }
 
 // Returns the largest total that's at most `ceiling`. There always is one, since 0 is a total.
 pub fn Totals.largest_up_to(self, ceiling: Int) -> Int {
   require 0 <= ceiling <= @limit
+  claim result <= ceiling and @has_bit_for(result)
+  claim every total in result + 1..=ceiling { not @has_bit_for(total) }
 
   last_bit = min(ceiling, @words.size * word_bits - 1)
   var index = last_bit / word_bits
   var word = @words[index] & (u64.max_value() >> (word_bits - 1 - last_bit % word_bits))
   while word == 0 {
+    invariant 0 <= index <= last_bit / word_bits
+    invariant every k in 0..word_bits {
+      has_bit(word, k) == (index * word_bits + k <= ceiling and has_bit(@words[index], k))
+    }
+
+    invariant every total in (index + 1) * word_bits..=ceiling { not @has_bit_for(total) }
+
+    proof vector.highest_bit(word)
     index -= 1
     word = @words[index]
   }
 
+  proof vector.highest_bit(word)
   index * word_bits + word.bit_width() - 1
 }
 
 // Returns the smallest total from `floor` to the limit, if there is one.
 pub fn Totals.smallest_from(self, floor: Int) -> Int? {
   require floor >= 0
+  claim if result is some(total) { floor <= total <= @limit and @has_bit_for(total) }
+  claim every total in floor..=@limit {
+    if @has_bit_for(total) { result is some(least) and least <= total }
+  }
 
   var index = floor / word_bits
   var word = (try @words.get(index)) & (u64.max_value() <<% (floor % word_bits))
   while word == 0 {
+    invariant floor / word_bits <= index < @words.size
+    invariant every k in 0..word_bits {
+      has_bit(word, k) == (index * word_bits + k >= floor and has_bit(@words[index], k))
+    }
+
+    invariant every total in floor..index * word_bits { not @has_bit_for(total) }
+
+    proof vector.lowest_bit(word)
     index += 1
     word = try @words.get(index)
   }
 
+  proof vector.lowest_bit(word)
   total = index * word_bits + word.trailing_zeros()
   if total <= @limit { total } else { none }
 }
@@ -93,15 +170,35 @@ pub fn Totals.smallest_from(self, floor: Int) -> Int? {
 // twice.
 simd fn or_shifted(edit words: [u64], distance: Grams) {
   require distance / word_bits < words.size
+  claim every bit in 0..word_bits * words.size {
+    is_set(words, bit) == (is_set(old words, bit) or is_set(old words, bit - distance))
+  }
 
   simd512.enable()
   whole = distance / word_bits
   bits = distance % word_bits
   for i in reverse whole + 1..words.size {
+    invariant every j in 0..i { words[j] == (old words)[j] }
+    invariant every j in i..words.size {
+      words[j] == (old words)[j] | shifted((old words)[j - whole], (old words)[j - whole - 1], bits)
+    }
+
     words[i] |= shifted(words[i - whole], words[i - whole - 1], bits)
   }
 
   words[whole] |= shifted(words[0], 0, bits)
+  prove every bit in 0..word_bits * words.size {
+    is_set(words, bit) == (is_set(old words, bit) or is_set(old words, bit - distance))
+  } by {
+    at = bit / word_bits
+    if at >= whole {
+      vector.shifted_up(
+        (old words)[at - whole],
+        if at > whole { (old words)[at - whole - 1] } else { 0 },
+        bits,
+      )
+    }
+  }
 }
 
 // Shifts a word up, and fills the gap from the word below it. That one moves in two steps, because

@@ -1,0 +1,101 @@
+// Says what it means for some of a group's weights to make a total, with no bit vector. The
+// searches are proved against this, and none of it is compiled.
+import ./trinket { Trinket, weight }
+
+// True if a subset of the weights adds up to `total`. The last one is either left out or used.
+pub spec fn can_make(weights: [Int], total: Int) -> Bool {
+  last = weights.last() else return total == 0
+  rest = weights[..weights.size - 1]
+  can_make(rest, total) or can_make(rest, total - last)
+}
+
+pub spec fn weights_of(group: [Trinket]) -> [Int] { group.map(trinket => Int(trinket.grams)) }
+
+// True if some of the group's trinkets weigh `total`.
+pub spec fn has_total(group: [Trinket], total: Int) -> Bool { can_make(weights_of(group), total) }
+
+pub spec fn are_positive(weights: [Int]) -> Bool {
+  every grams in weights { grams > 0 }
+}
+
+pub proof fn none_or_all(weights: [Int]) {
+  claim can_make(weights, 0) and can_make(weights, weights.sum())
+}
+
+pub proof fn is_in_range(weights: [Int], total: Int) {
+  require are_positive(weights)
+  claim if can_make(weights, total) { 0 <= total <= weights.sum() }
+
+  if weights.last() is some(last) {
+    is_in_range(weights[..weights.size - 1], total)
+    is_in_range(weights[..weights.size - 1], total - last)
+  }
+}
+
+// What a subset leaves out is a subset too.
+pub proof fn left_out(weights: [Int], total: Int) {
+  claim can_make(weights, total) == can_make(weights, weights.sum() - total)
+
+  if weights.last() is some(last) {
+    left_out(weights[..weights.size - 1], total)
+    left_out(weights[..weights.size - 1], total - last)
+  }
+}
+
+// A total of the front and one of the back add up to a total of the whole.
+pub proof fn shares_add_up(front: [Int], back: [Int], share: Int, rest: Int) {
+  claim if can_make(front, share) and can_make(back, rest) { can_make(front + back, share + rest) }
+
+  if back.last() is some(last) {
+    prove (front + back)[..front.size + back.size - 1] == front + back[..back.size - 1]
+    shares_add_up(front, back[..back.size - 1], share, rest)
+    shares_add_up(front, back[..back.size - 1], share, rest - last)
+  }
+}
+
+// Every total of the whole is made in that way, and this is a share that the front can take.
+pub spec fn share_of(front: [Int], back: [Int], total: Int) -> Int {
+  claim if can_make(front + back, total) {
+    can_make(front, result) and can_make(back, total - result)
+  }
+
+  last = back.last() else return total
+  rest = back[..back.size - 1]
+  prove (front + back)[..front.size + back.size - 1] == front + rest
+  share_of(front, rest, if can_make(front + rest, total) { total } else { total - last })
+}
+
+// Any weight can be the one that's left out or used, and not just the last.
+proof fn take_out(weights: [Int], at: Int, total: Int) {
+  require 0 <= at < weights.size
+  claim can_make(weights, total)
+    == (can_make(weights.without(at), total) or can_make(weights.without(at), total - weights[at]))
+
+  (rest, last) = (weights[..weights.size - 1], weights[weights.size - 1])
+  if at < rest.size {
+    prove weights.without(at) == rest.without(at) + [last]
+    prove weights.without(at)[..rest.size - 1] == rest.without(at)
+    take_out(rest, at, total)
+    take_out(rest, at, total - last)
+  } else {
+    prove weights.without(at) == rest
+  }
+}
+
+pub proof fn order_is_ignored(a: [Int], b: [Int], total: Int) {
+  require is_permutation(a, b)
+  claim can_make(a, total) == can_make(b, total)
+  decreases a.size
+
+  permutation_size(a, b)
+  if a.last() is some(last) {
+    prove b.has(last)
+    if b.find(last) is some(at) {
+      rest = a[..a.size - 1]
+      prove is_permutation(rest, b.without(at))
+      take_out(b, at, total)
+      order_is_ignored(rest, b.without(at), total)
+      order_is_ignored(rest, b.without(at), total - last)
+    }
+  }
+}
