@@ -99,3 +99,39 @@ pub proof fn order_is_ignored(a: [Int], b: [Int], total: Int) {
     }
   }
 }
+
+// The rest say the same things of a group of trinkets.
+pub proof fn total_is_in_range(group: [Trinket], total: Int) {
+  claim has_total(group, 0) and has_total(group, weight(group))
+  claim if has_total(group, total) { 0 <= total <= weight(group) }
+
+  none_or_all(weights_of(group))
+  is_in_range(weights_of(group), total)
+}
+
+pub proof fn one_more(group: [Trinket], i: Int, total: Int) {
+  require 0 <= i < group.size
+  claim has_total(group[..i + 1], total)
+    == (has_total(group[..i], total) or has_total(group[..i], total - group[i].grams))
+
+  prove weights_of(group[..i + 1])[..i] == weights_of(group[..i])
+}
+
+pub proof fn totals_of_three(group: [Trinket], total: Int) {
+  require group.size >= 3
+
+  spec (a, b, c) = (group[0].grams, group[1].grams, group[2].grams)
+  claim has_total(group[..3], total)
+    == (total == 0
+      or total == a
+      or total == b
+      or total == a + b
+      or total == c
+      or total == a + c
+      or total == b + c
+      or total == a + b + c)
+
+  prove can_make(weights_of(group[..3]), total)
+    == can_make([Int(group[0].grams), group[1].grams, group[2].grams], total)
+  unfold can_make(weights_of(group[..3]), total) 4
+}
