@@ -1,5 +1,6 @@
 // Designs a mobile an arm at a time: splits the arm's trinkets, and places its pivot.
 import ./split
+import ./subsets
 import ./trinket { Grams, Trinket, weight }
 
 // The trinkets before `cut` hang from the left end, and the rest from the right.
@@ -20,6 +21,19 @@ pub spec fn is_right_for(arm: Arm, group: [Trinket]) -> Bool {
   arm.left.grams == left
     and arm.right.grams == right
     and left * arm.left.distance == right * arm.right.distance
+    and left <= right
+    and no_split_is_closer(group, right - left)
+}
+
+// True if, however the group is dealt into two sides, they differ by at least this much.
+pub spec fn no_split_is_closer(group: [Trinket], difference: Int) -> Bool {
+  every a: List<Trinket> {
+    every b: List<Trinket> {
+      if is_permutation(a + b, group) {
+        max(weight(a) - weight(b), weight(b) - weight(a)) >= difference
+      }
+    }
+  }
 }
 
 // Hangs a group that weighs `grams` from one arm, and puts the left end's trinkets first.
@@ -37,7 +51,22 @@ pub fn hang(edit group: [Trinket], grams: Int) -> Arm {
   claim result.left.grams == weight(group[..result.cut])
   claim result.right.grams == weight(group[result.cut..])
 
+  // The lighter side is on the left, and the trinkets couldn't have been split more evenly.
+  claim result.left.grams <= result.right.grams
+  claim no_split_is_closer(group, result.right.grams - result.left.grams)
+
   (cut, lighter) = split.lighter_side_first(edit group, grams)
+  prove every a: List<Trinket> {
+    every b: List<Trinket> {
+      if is_permutation(a + b, group) {
+        min(weight(a), weight(b)) <= lighter and weight(a) + weight(b) == grams
+      }
+    }
+  } by {
+    subsets.side_is_a_total(old group, a, b)
+    subsets.rest_is_a_total(old group, weight(a))
+  }
+
   if cut <= 0 or cut >= group.size { panic("one end of an arm has nothing on it") }
   (left_distance, right_distance) = pivot_distances(lighter, grams - lighter)
   Arm {

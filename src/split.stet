@@ -2,6 +2,7 @@
 import ./handful
 import ./recover
 import ./short
+import ./subsets { has_total }
 import ./totals { Totals }
 import ./trinket { Trinket, weight }
 
@@ -11,9 +12,19 @@ pub fn lighter_side_first(edit group: [Trinket], grams: Int) -> (Int, Int) {
   proved require grams == weight(group)
   claim is_permutation(group, old group)
   claim 0 <= result.0 <= group.size and result.1 == weight(group[..result.0])
+  claim is_largest_total(old group, grams / 2, result.1)
 
   if group.size == 2 {
     // There's only one split.
+    prove every total in 0..=grams {
+      has_total(group, total)
+        == (total == 0 or total == group[0].grams or total == group[1].grams or total == grams)
+    } by {
+      subsets.one_more(group, 1, total)
+      subsets.one_more(group, 0, total)
+      subsets.one_more(group, 0, total - group[1].grams)
+    }
+
     lighter = Int(group[1].grams < group[0].grams)
     (first, second) = (group[lighter], group[1 - lighter])
     (group[0], group[1]) = (first, second)
@@ -28,7 +39,14 @@ pub fn lighter_side_first(edit group: [Trinket], grams: Int) -> (Int, Int) {
   // its trinkets also show whether it is, which saves shifting one for the whole group.
   if group.size > handful.most_trinkets and group.size + 2 >= grams.bit_width() {
     ceiling = round_to_divisor(ceiling, group)
-    if recover.gather(edit group, grams, ceiling, :start) is some(size) { return (size, ceiling) }
+    if recover.gather(edit group, grams, ceiling, :start) is some(size) {
+      proof subsets.side_is_a_total(old group, group[..size], group[size..])
+      return (size, ceiling)
+    }
+  }
+
+  prove every total in 0..=grams { has_total(group, total) == has_total(old group, total) } by {
+    subsets.same_trinkets(group, old group, total)
   }
 
   target = largest_total(group, ceiling)
@@ -36,10 +54,33 @@ pub fn lighter_side_first(edit group: [Trinket], grams: Int) -> (Int, Int) {
   (size, target)
 }
 
+// True if some of the trinkets weigh `total`, and none weigh more without passing the ceiling.
+pub spec fn is_largest_total(group: [Trinket], ceiling: Int, total: Int) -> Bool {
+  0 <= total <= ceiling
+    and has_total(group, total)
+    and every more in total + 1..=ceiling { not has_total(group, more) }
+}
+
 fn largest_total(group: [Trinket], ceiling: Int) -> Int {
+  proved require if group.size == 3 { ceiling == weight(group) / 2 }
+  claim is_largest_total(group, ceiling, result)
+
   if group is [a, b, c] {
     // One of three has to hang alone, and the heaviest is always the best.
     heaviest = max(a.grams, max(b.grams, c.grams))
+    prove every total in 0..=ceiling {
+      has_total(group, total)
+        == (total == 0
+          or total == a.grams
+          or total == b.grams
+          or total == c.grams
+          or total == a.grams + b.grams
+          or total == a.grams + c.grams
+          or total == b.grams + c.grams)
+    } by {
+      subsets.totals_of_three(group, total)
+    }
+
     return min(heaviest, a.grams + b.grams + c.grams - heaviest)
   }
 
@@ -50,11 +91,22 @@ fn largest_total(group: [Trinket], ceiling: Int) -> Int {
 
 // Every total is a multiple of the weights' common divisor, so this rounds down to one.
 fn round_to_divisor(ceiling: Int, group: [Trinket]) -> Int {
+  proved require ceiling >= 0, group.size > 0
+  claim 0 <= result <= ceiling
+  claim every total in result + 1..=ceiling { not has_total(group, total) }
+
   var common = 0
-  for trinket in group {
+  for i, trinket in group {
+    invariant common >= 0 and (common > 0) == (i > 0)
+    invariant every j in 0..i { group[j].grams % common == 0 }
+
     if common > 0 and trinket.grams % common == 0 { continue }
     common = common.gcd(trinket.grams)
     if ceiling % common == 0 { break }
+  }
+
+  prove every total in ceiling - ceiling % common + 1..=ceiling { not has_total(group, total) } by {
+    subsets.shares_divisor(group, common, total)
   }
 
   ceiling - ceiling % common

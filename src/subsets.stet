@@ -135,3 +135,43 @@ pub proof fn totals_of_three(group: [Trinket], total: Int) {
     == can_make([Int(group[0].grams), group[1].grams, group[2].grams], total)
   unfold can_make(weights_of(group[..3]), total) 4
 }
+
+pub proof fn same_trinkets(a: [Trinket], b: [Trinket], total: Int) {
+  require is_permutation(a, b)
+  claim has_total(a, total) == has_total(b, total)
+
+  permutation_map(a, b, trinket => Int(trinket.grams))
+  order_is_ignored(weights_of(a), weights_of(b), total)
+}
+
+pub proof fn rest_is_a_total(group: [Trinket], total: Int) {
+  claim has_total(group, total) == has_total(group, weight(group) - total)
+
+  left_out(weights_of(group), total)
+}
+
+// However the trinkets are dealt into two sides, each side's weight is one of the totals. So
+// `has_total` overlooks no split.
+pub proof fn side_is_a_total(group: [Trinket], side: [Trinket], rest: [Trinket]) {
+  require is_permutation(side + rest, group)
+  claim has_total(group, weight(side)) and weight(side) + weight(rest) == weight(group)
+
+  total_is_in_range(side, 0)
+  total_is_in_range(rest, 0)
+  prove weights_of(side + rest) == weights_of(side) + weights_of(rest)
+  shares_add_up(weights_of(side), weights_of(rest), weight(side), 0)
+  same_trinkets(side + rest, group, weight(side))
+}
+
+pub proof fn shares_divisor(group: [Trinket], divisor: Int, total: Int) {
+  require divisor > 0, every trinket in group { trinket.grams % divisor == 0 }
+  claim if has_total(group, total) { total % divisor == 0 }
+
+  if group.last() is some(last) {
+    rest = group[..group.size - 1]
+    one_more(group, rest.size, total)
+    total_is_in_range(rest, total - last.grams)
+    shares_divisor(rest, divisor, total)
+    shares_divisor(rest, divisor, total - last.grams)
+  }
+}
