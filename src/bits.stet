@@ -38,3 +38,7 @@ pub proof fn shifted_down(word: u64, above: u64, bits: Int) {
       == has_wide_bit(word, above, k + bits)
   }
 }
+
+pub proof fn reversed_bits(word: u64) {
+  claim every k in 0..64 { has_bit(word.reverse_bits(), k) == has_bit(word, 63 - k) }
+}

@@ -6,6 +6,7 @@ part proofs/handful
 
 import cpu/simd512
 import ./recover { Place, is_gathered }
+import ./subsets { can_make, has_total }
 import ./trinket { Trinket, weight }
 
 pub const most_trinkets = 8
@@ -48,6 +49,7 @@ pub simd fn gather(edit group: [Trinket], target: Int, place: Place) -> Int? {
   require group.size <= most_trinkets, 0 <= target <= most_grams
   claim is_permutation(group, old group)
   claim if result is some(cut) { is_gathered(group, cut, target, place) }
+  claim if has_total(old group, target) { result is not none }
 
   simd512.enable()
   Layout { slots, used } = layout_by_size[group.size]
@@ -61,37 +63,38 @@ pub simd fn gather(edit group: [Trinket], target: Int, place: Place) -> Int? {
     before[i] = trinket
   }
 
-  back = Four.of(weights[3], weights[2], weights[1], weights[0])
-  chosen = if group.size <= 4 {
-    try back.subset(i32(target))
-  } else {
-    front = Four.of(weights[7], weights[6], weights[5], weights[4])
-    share = try front_share(front, back, Weight(target))
-    ((try front.subset(share)) << 4) | (try back.subset(i32(target) - share))
-  }
-
+  proof slots_have_the_totals(weights, group, target)
+  chosen = try choose(weights, group.size, target)
   first = (if place is :start { chosen } else { ~chosen }) & Int(used)
   cut = first.count_ones()
-  spec order = slots[..group.size]
-  prove cut == order.count(slot => has(first, Int(slot))) by { cases group.size }
-  prove target
-    == subset_weight(chosen >> 4, weights[7], weights[6], weights[5], weights[4])
-      + subset_weight(chosen & 15, weights[3], weights[2], weights[1], weights[0])
-  prove picked_weight(before, slots, chosen, group.size) == target by {
-    cases group.size
-    unfold picked_weight(before, slots, chosen, group.size) 9
-  }
-
-  prove every i in 0..group.size {
-    has(first, Int(slots[i])) == (has(chosen, Int(slots[i])) == (place is :start))
-  } by {
-    cases group.size
-  }
-
+  proof subset_picks_trinkets(weights, group, before, chosen)
+  proof first_slots(group.size, chosen, place is :start, first)
   proof picks_or_leaves(before, slots, chosen, first, place is :start, group.size)
-  prove before[..group.size] == group
   put_first(edit group, before, slots, first, cut)
   cut
+}
+
+// Returns a subset of the slots that weighs `target`, if there is one.
+inline fn choose(weights: [Weight; 8], size: Size, target: Int) -> Int? {
+  proved require if size <= 4 { front_of(weights) == [0, 0, 0, 0] }
+  claim if result is some(subset) {
+    0 <= subset < 256 and slots_weight(subset, weights) == target
+  }
+
+  claim if can_make(front_of(weights) + back_of(weights), target) { result is not none }
+
+  spec some_share = subsets.share_of(front_of(weights), back_of(weights), target)
+  proof four_has_lane(front_of(weights), some_share)
+  proof four_has_lane(back_of(weights), target - some_share)
+
+  back = Four.of(weights[3], weights[2], weights[1], weights[0])
+  if size <= 4 { return back.subset(i32(target)) }
+
+  front = Four.of(weights[7], weights[6], weights[5], weights[4])
+  share = try front_share(front, back, Weight(target))
+  (in_front, in_back) = (try front.subset(share), try back.subset(i32(target) - share))
+  prove ((in_front << 4) | in_back) >> 4 == in_front and ((in_front << 4) | in_back) & 15 == in_back
+  (in_front << 4) | in_back
 }
 
 // Fills the group from `before`, starting with the `cut` trinkets whose slots are in `first`.
@@ -160,6 +163,7 @@ const has_slot: [[i32; 16]; 4] = [
 inline fn Four.subset(self, target: i32) -> Int? {
   proved require every k in 0..16 { @totals[k] + @totals[15 - k] == @grams }
   claim if result is some(k) { 0 <= k < 16 and @totals[k] == target }
+  claim if @has_lane_for(target) { result is not none }
 
   by_left_out = @grams - target < target
   wanted = min(target, @grams - target)
@@ -172,6 +176,14 @@ inline fn Four.subset(self, target: i32) -> Int? {
 }
 
 inline fn front_share(front: Four, back: Four, target: Weight) -> i32? {
+  claim if result is some(share) {
+    front.has_lane_for(share) and back.has_lane_for(target - share)
+  }
+
+  claim every k in 0..16 {
+    if back.has_lane_for(target - front.totals[k]) { result is not none }
+  }
+
   var wanted = [i32(0); 16], shares = [i32(-1); 16]
   for k in 0..16 { wanted[k] = target - front.totals[k] }
   for j in 0..16 {

@@ -4,8 +4,10 @@
 // of it for each trinket, the group is cut into a front and a back. The front takes the largest
 // share of the total that the back can make up, and then each is asked for its share in the same
 // way. No more than two vectors exist at a time.
+import ./bits
 import ./handful
 import ./short
+import ./subsets { has_total, is_share }
 import ./totals { Totals, word_bits }
 import ./trinket { Trinket, weigh, weight }
 
@@ -34,9 +36,11 @@ pub fn gather(edit group: [Trinket], grams: Int, target: Int, place: Place) -> I
   proved require grams == weight(group)
   claim is_permutation(group, old group)
   claim if result is some(cut) { is_gathered(group, cut, target, place) }
+  claim if has_total(old group, target) { result is not none }
 
   // It takes shorter vectors to find the trinkets that are left out.
   if grams - target < target {
+    proof subsets.rest_is_a_total(group, target)
     return gather(edit group, grams, grams - target, place.opposite)
   }
 
@@ -48,7 +52,10 @@ pub fn gather(edit group: [Trinket], grams: Int, target: Int, place: Place) -> I
     return handful.gather(edit group, target, place)
   }
 
-  if group.size == 1 { return none }
+  if group.size == 1 {
+    proof subsets.one_more(group, 0, target)
+    return none
+  }
 
   // The largest share would take all of the front or none of the back, which leaves a small target
   // in just one of them. In a large group that nearly always works, so it's tried first. The other
@@ -60,6 +67,8 @@ pub fn gather(edit group: [Trinket], grams: Int, target: Int, place: Place) -> I
     if cut is not none { return cut }
   }
 
+  proof subsets.same_trinkets(group, old group, target)
+  proof subsets.has_a_share(group, group.size / 2, target)
   share = try front_share(group[..group.size / 2], front_grams, group[group.size / 2..], target)
   gather_shares(edit group, grams, front_grams, target, share, place)
 }
@@ -81,6 +90,10 @@ fn gather_shares(
     front_grams == weight(group[..group.size / 2])
   }
 
+  claim if is_share((old group)[..group.size / 2], (old group)[group.size / 2..], target, share) {
+    result is not none
+  }
+
   middle = group.size / 2
   front_cut = try gather(edit group[..middle], front_grams, share, place)
   back_cut = try gather(edit group[middle..], grams - front_grams, target - share, place)
@@ -93,6 +106,13 @@ fn gather_shares(
 
 // Returns the largest total of the front that the back can make up to `target`, if there is one.
 fn front_share(front: [Trinket], front_grams: Int, back: [Trinket], target: Int) -> Int? {
+  proved require front_grams == weight(front)
+  claim if result is some(share) {
+    is_share(front, back, target, share)
+  } else {
+    every share in 0..=target { not is_share(front, back, target, share) }
+  }
+
   if target < short.bits_in_16 { return short.largest_share<16>(front, back, target) }
   if target < short.bits_in_32 { return short.largest_share<32>(front, back, target) }
   if target < short.bits_in_64 { return short.largest_share<64>(front, back, target) }
@@ -102,6 +122,7 @@ fn front_share(front: [Trinket], front_grams: Int, back: [Trinket], target: Int)
   excess = front_grams - target
   if excess.abs() < short.bits_in_64
       and short.smallest_in_both<64>(front, max(-excess, 0), back, max(excess, 0)) is some(total) {
+    proof subsets.rest_is_a_total(front, total - max(-excess, 0))
     return max(front_grams, target) - total
   }
 
@@ -110,9 +131,22 @@ fn front_share(front: [Trinket], front_grams: Int, back: [Trinket], target: Int)
 
 // The share is usually close to the largest possible, so the search starts there and widens.
 fn long_share(front: [Trinket], front_grams: Int, back: [Trinket], target: Int) -> Int? {
+  proved require front_grams == weight(front), target >= 0
+  claim if result is some(share) {
+    is_share(front, back, target, share)
+  } else {
+    every share in 0..=target { not is_share(front, back, target, share) }
+  }
+
   most = min(front_grams, target)
+  prove every share in most + 1..=target { not has_total(front, share) } by {
+    subsets.total_is_in_range(front, share)
+  }
+
   var reach = min(max(first_reach, (front_grams - target).abs()), most)
   loop {
+    invariant 0 <= reach <= most
+
     if share_between(front, front_grams, back, target, most - reach, most) is some(share) {
       return share
     }
@@ -131,12 +165,25 @@ fn share_between(
   least: Int,
   most: Int,
 ) -> Int? {
+  proved require 0 <= least <= most <= min(front_grams, target)
+  proved require front_grams == weight(front)
+  claim if result is some(share) {
+    is_share(front, back, target, share)
+  } else {
+    every share in least..=most { not is_share(front, back, target, share) }
+  }
+
   // The front can make a share if it can make what that leaves out, which may be far less.
   by_left_out = front_grams - least < most
   front_totals = Totals.of(front, if by_left_out { front_grams - least } else { most })
   back_totals = Totals.of(back, target - least)
   var floor = target - most
   while back_totals.smallest_from(floor) is some(back_share) {
+    invariant floor >= target - most
+    invariant every passed in max(target - floor + 1, least)..=most {
+      not is_share(front, back, target, passed)
+    }
+
     share = target - back_share
     front_word = if by_left_out {
       front_totals.word_from(front_grams - share)
@@ -145,6 +192,19 @@ fn share_between(
     }
 
     in_both = front_word & back_totals.word_from(back_share)
+    prove every k in 0..min(word_bits, share - least + 1) {
+      has_bit(in_both, k) == is_share(front, back, target, share - k)
+    } by {
+      subsets.rest_is_a_total(front, share - k)
+      bits.reversed_bits(front_totals.word_from(share - (word_bits - 1)))
+      prove has_bit(front_word, k) == has_total(front, share - k)
+    }
+
+    proof bits.lowest_bit(in_both)
+    prove every passed in max(share - word_bits + 1, least)..=share {
+      if is_share(front, back, target, passed) { has_bit(in_both, share - passed) }
+    }
+
     if in_both != 0 {
       found = share - in_both.trailing_zeros()
       return if found >= least { found } else { none }

@@ -50,7 +50,11 @@ pub fn lighter_side_first(edit group: [Trinket], grams: Int) -> (Int, Int) {
   }
 
   target = largest_total(group, ceiling)
-  size = recover.gather(edit group, grams, target, :start) else panic("no subset makes the total")
+  found = recover.gather(edit group, grams, target, :start)
+
+  // So the panic below can't happen.
+  prove found is not none
+  size = found else panic("no subset makes the total")
   (size, target)
 }
 

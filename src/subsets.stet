@@ -82,6 +82,19 @@ proof fn take_out(weights: [Int], at: Int, total: Int) {
   }
 }
 
+pub proof fn zeros_are_ignored(weights: [Int], total: Int) {
+  claim can_make(weights.filter(grams => grams != 0), total) == can_make(weights, total)
+
+  if weights.last() is some(last) {
+    rest = weights[..weights.size - 1]
+    kept = rest.filter(grams => grams != 0)
+    prove weights.filter(grams => grams != 0) == if last != 0 { kept + [last] } else { kept }
+    prove (kept + [last])[..kept.size] == kept
+    zeros_are_ignored(rest, total)
+    zeros_are_ignored(rest, total - last)
+  }
+}
+
 pub proof fn order_is_ignored(a: [Int], b: [Int], total: Int) {
   require is_permutation(a, b)
   claim can_make(a, total) == can_make(b, total)
@@ -174,4 +187,23 @@ pub proof fn shares_divisor(group: [Trinket], divisor: Int, total: Int) {
     shares_divisor(rest, divisor, total)
     shares_divisor(rest, divisor, total - last.grams)
   }
+}
+
+// True if the front can make `share` and the back can make it up to `total`.
+pub spec fn is_share(front: [Trinket], back: [Trinket], total: Int, share: Int) -> Bool {
+  has_total(front, share) and has_total(back, total - share)
+}
+
+pub proof fn has_a_share(group: [Trinket], middle: Int, total: Int) {
+  require 0 <= middle <= group.size
+  claim if has_total(group, total) {
+    any share in 0..=total { is_share(group[..middle], group[middle..], total, share) }
+  }
+
+  (front, back) = (group[..middle], group[middle..])
+  prove weights_of(group) == weights_of(front) + weights_of(back)
+  share = share_of(weights_of(front), weights_of(back), total)
+  total_is_in_range(front, share)
+  total_is_in_range(back, total - share)
+  prove if has_total(group, total) { is_share(front, back, total, share) }
 }
