@@ -47,6 +47,7 @@ fn layout(slots: [Slot]) -> Layout {
 
 pub simd fn gather(edit group: [Trinket], target: Int, place: Place) -> Int? {
   require group.size <= most_trinkets, 0 <= target <= most_grams
+  proved require weight(group) <= most_grams
   claim is_permutation(group, old group)
   claim if result is some(cut) { is_gathered(group, cut, target, place) }
   claim if has_total(old group, target) { result is not none }
@@ -77,6 +78,7 @@ pub simd fn gather(edit group: [Trinket], target: Int, place: Place) -> Int? {
 // Returns a subset of the slots that weighs `target`, if there is one.
 inline fn choose(weights: [Weight; 8], size: Size, target: Int) -> Int? {
   proved require if size <= 4 { front_of(weights) == [0, 0, 0, 0] }
+  proved require 0 <= target <= most_grams
   claim if result is some(subset) {
     0 <= subset < 256 and slots_weight(subset, weights) == target
   }

@@ -41,6 +41,10 @@ pub fn hang(edit group: [Trinket], grams: Int) -> Arm {
   require group.size >= 2
   proved require grams == weight(group)
 
+  // It always comes up with an arm, if there's the memory. The pivot's check of its gcd stays.
+  claim terminates
+  claim never panics except [pivot_distances, "deep recursion"]
+
   // Every trinket hangs from exactly one end, and nothing else does.
   claim is_permutation(group, old group)
   claim 0 < result.cut < group.size
@@ -67,7 +71,11 @@ pub fn hang(edit group: [Trinket], grams: Int) -> Arm {
     subsets.rest_is_a_total(old group, weight(a))
   }
 
-  if cut <= 0 or cut >= group.size { panic("one end of an arm has nothing on it") }
+  // Either of the first two trinkets could hang alone, so the best split has something on each end.
+  proof subsets.side_is_a_total(old group, (old group)[..1], (old group)[1..])
+  proof subsets.rest_is_a_total(old group, (old group)[0].grams)
+  prove weight((old group)[1..]) >= (old group)[1].grams
+  prove lighter > 0
   (left_distance, right_distance) = pivot_distances(lighter, grams - lighter)
   Arm {
     cut,

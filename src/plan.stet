@@ -65,6 +65,8 @@ pub fn Plan.new(
 }
 
 pub fn Plan.next(edit self) -> Section? {
+  claim terminates
+
   // The sections cover the drawer once: each takes some of what remains, until nothing does.
   claim if result is some(section) {
     section.group.size > 0 and is_permutation(section.group + @remaining(), (old self).remaining())
@@ -119,6 +121,8 @@ fn heading(count: Int, grams: Int) -> Text {
 fn draw_branch(edit page: Page, names: [u8], edit group: [Trinket], grams: Int) {
   proved require grams == weight(group), page.due.size > 0 and page.due[0] == group
   claim page.due == (old page.due)[1..]
+  claim terminates
+  decreases group.size
 
   if group is [only] { return page.add_trinket(names, only) }
 

@@ -37,6 +37,7 @@ pub fn gather(edit group: [Trinket], grams: Int, target: Int, place: Place) -> I
   claim is_permutation(group, old group)
   claim if result is some(cut) { is_gathered(group, cut, target, place) }
   claim if has_total(old group, target) { result is not none }
+  decreases (group.size, target, 1)
 
   // It takes shorter vectors to find the trinkets that are left out.
   if grams - target < target {
@@ -70,6 +71,8 @@ pub fn gather(edit group: [Trinket], grams: Int, target: Int, place: Place) -> I
   proof subsets.same_trinkets(group, old group, target)
   proof subsets.has_a_share(group, group.size / 2, target)
   share = try front_share(group[..group.size / 2], front_grams, group[group.size / 2..], target)
+  proof subsets.total_is_in_range(group[..group.size / 2], share)
+  proof subsets.total_is_in_range(group[group.size / 2..], target - share)
   gather_shares(edit group, grams, front_grams, target, share, place)
 }
 
@@ -83,6 +86,10 @@ fn gather_shares(
   place: Place,
 ) -> Int? {
   proved require grams == weight(group), front_grams == weight(group[..group.size / 2])
+  proved require group.size >= 2,
+    0 <= share <= front_grams,
+    0 <= target - share <= grams - front_grams
+  decreases (group.size, target, 0)
   claim is_permutation(group, old group)
   claim if result is some(cut) {
     is_gathered(group, cut, target, place)
@@ -106,7 +113,8 @@ fn gather_shares(
 
 // Returns the largest total of the front that the back can make up to `target`, if there is one.
 fn front_share(front: [Trinket], front_grams: Int, back: [Trinket], target: Int) -> Int? {
-  proved require front_grams == weight(front)
+  proved require front_grams == weight(front), front.size <= back.size
+  proved require 0 <= target <= weight(front) + weight(back) <= Int.max_value()
   claim if result is some(share) {
     is_share(front, back, target, share)
   } else {
@@ -131,7 +139,9 @@ fn front_share(front: [Trinket], front_grams: Int, back: [Trinket], target: Int)
 
 // The share is usually close to the largest possible, so the search starts there and widens.
 fn long_share(front: [Trinket], front_grams: Int, back: [Trinket], target: Int) -> Int? {
-  proved require front_grams == weight(front), target >= 0
+  proved require front_grams == weight(front),
+    target >= 0,
+    weight(front) + weight(back) <= Int.max_value()
   claim if result is some(share) {
     is_share(front, back, target, share)
   } else {
@@ -165,7 +175,8 @@ fn share_between(
   least: Int,
   most: Int,
 ) -> Int? {
-  proved require 0 <= least <= most <= min(front_grams, target)
+  proved require 0 <= least <= most <= min(front_grams, target),
+    weight(front) + weight(back) <= Int.max_value()
   proved require front_grams == weight(front)
   claim if result is some(share) {
     is_share(front, back, target, share)

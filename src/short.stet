@@ -7,7 +7,7 @@ part proofs/short
 import cpu/simd512
 import ./bits as vector { is_set }
 import ./subsets { has_total }
-import ./trinket { Grams, Trinket }
+import ./trinket { Grams, Trinket, weight }
 
 const word_bits = 64
 
@@ -19,6 +19,7 @@ pub const bits_in_64 = 64 * word_bits
 // Returns the group's largest total that's at most `ceiling`.
 pub simd fn largest_total<n>(group: [Trinket], ceiling: Size) -> Int {
   require ceiling < n * word_bits
+  proved require weight(group) <= Int.max_value()
   claim result <= ceiling and has_total(group, result)
   claim every total in result + 1..=ceiling { not has_total(group, total) }
 
@@ -59,6 +60,7 @@ pub simd fn largest_total<n>(group: [Trinket], ceiling: Size) -> Int {
 // The back's vector starts at the target and is shifted down, so the shares are the bits in both.
 pub simd fn largest_share<n>(front: [Trinket], back: [Trinket], target: Size) -> Int? {
   require target < n * word_bits, front.size <= back.size
+  proved require weight(front) + weight(back) <= Int.max_value()
   claim if result is some(share) {
     0 <= share <= target and has_total(front, share) and has_total(back, target - share)
   }
@@ -114,6 +116,7 @@ pub simd fn smallest_in_both<n>(
   back_start: Size,
 ) -> Int? {
   require front_start < n * word_bits, back_start < n * word_bits, front.size <= back.size
+  proved require max(front_start + weight(front), back_start + weight(back)) <= Int.max_value()
   claim if result is some(total) {
     has_total(front, total - front_start) and has_total(back, total - back_start)
   }
@@ -174,11 +177,14 @@ table Direction | sign: Int {
 inline fn begin<n>(edit words: [u64], group: [Trinket], start: Size, direction: Direction) -> Size {
   require words.size == n
   proved require every word in words { word == 0 }
+  proved require weight(group) + (if direction is :up { start } else { 0 }) <= Int.max_value()
   claim result == if group.size < 3 { 0 } else { 3 }
   claim shows_totals(words, group[..result], start, direction)
 
   set_bit<n>(edit words, start)
   [first, second, third, ..] = group else return 0
+  prove first.grams + second.grams + third.grams == weight(group[..3])
+  prove weight(group[..3]) <= weight(group)
   sign = direction.sign
   (a, b, c) = (sign * first.grams, sign * second.grams, sign * third.grams)
   set_bit<n>(edit words, start + a)

@@ -9,7 +9,7 @@ import ./trinket { Trinket, weight }
 // Moves the lighter side of the most even split to the start of a group that weighs `grams`, and
 // returns that side's size and weight. Each side keeps its trinkets in their order.
 pub fn lighter_side_first(edit group: [Trinket], grams: Int) -> (Int, Int) {
-  proved require grams == weight(group)
+  proved require grams == weight(group), group.size >= 2
   claim is_permutation(group, old group)
   claim 0 <= result.0 <= group.size and result.1 == weight(group[..result.0])
   claim is_largest_total(old group, grams / 2, result.1)
@@ -50,11 +50,7 @@ pub fn lighter_side_first(edit group: [Trinket], grams: Int) -> (Int, Int) {
   }
 
   target = largest_total(group, ceiling)
-  found = recover.gather(edit group, grams, target, :start)
-
-  // So the panic below can't happen.
-  prove found is not none
-  size = found else panic("no subset makes the total")
+  size = recover.gather(edit group, grams, target, :start) else panic("no subset makes the total")
   (size, target)
 }
 
@@ -67,6 +63,7 @@ pub spec fn is_largest_total(group: [Trinket], ceiling: Int, total: Int) -> Bool
 
 fn largest_total(group: [Trinket], ceiling: Int) -> Int {
   proved require if group.size == 3 { ceiling == weight(group) / 2 }
+  proved require 0 <= ceiling <= weight(group) <= Int.max_value()
   claim is_largest_total(group, ceiling, result)
 
   if group is [a, b, c] {

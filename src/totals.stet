@@ -13,17 +13,20 @@ pub const word_bits = 64
 
 // Only the totals from 0 to `limit` are known. The words stop early if no subset gets that far.
 pub type Totals { words: List<u64>, pub readonly limit: Int } where words.size > 0 and limit >= 0
+  claim is_set(@words, 0)
 
 pub spec fn Totals.has_bit_for(self, total: Int) -> Bool { is_set(@words, total) }
 
 pub fn Totals.new(weights: [Grams], limit: Int) -> Totals {
   require limit >= 0
+  proved require weights.sum() <= Int.max_value()
 
   // A bit is set just when a subset makes that total.
   claim every total in 0..=limit { result.has_bit_for(total) == can_make(weights, total) }
   claim result.limit == limit
 
   usable = bundles(weights, limit)
+  prove every count in 0..=usable.size { 0 <= usable[..count].sum() <= usable.sum() }
   top = min(usable.sum(), limit)
   var words = List.filled(top / word_bits + 1, u64(0)), reach = 0
   words[0] = 1
@@ -32,6 +35,8 @@ pub fn Totals.new(weights: [Grams], limit: Int) -> Totals {
     invariant every total in 0..=limit { is_set(words, total) == can_make(usable[..i], total) }
 
     spec before = words
+    prove usable[..i + 1].sum() == usable[..i].sum() + weight
+    prove weight <= top
     reach = min(reach + weight, top)
     or_shifted(edit words[..reach / word_bits + 1], weight)
     prove every total in 0..=limit { is_set(words, total) == can_make(usable[..i + 1], total) } by {
@@ -46,6 +51,7 @@ pub fn Totals.new(weights: [Grams], limit: Int) -> Totals {
     }
   }
 
+  proof subsets.none_or_all(usable)
   Totals { words, limit }
 }
 
@@ -56,21 +62,35 @@ pub fn Totals.new(weights: [Grams], limit: Int) -> Totals {
 // from light to heavy keeps the part of the vector that's in use short for as long as possible.
 fn bundles(weights: [Grams], limit: Int) -> List<Grams> {
   claim every total in 0..=limit { can_make(result, total) == can_make(weights, total) }
+  proved require weights.sum() <= Int.max_value()
+  claim result.sum() <= weights.sum() and every bundle in result { bundle <= limit }
 
   light = weights.filter(weight => weight <= limit).sorted()
   runs = light.chunks_by(weight => weight)
+  prove runs.flat_map(run => run) == light
+  prove light.sum() <= weights.sum()
   var made = List<Grams>()
   for i, equal in runs {
     invariant have_same_totals(made, runs[..i].flat_map(run => run), limit)
+    invariant made.sum() <= runs[..i].flat_map(run => run).sum()
 
     spec done = runs[..i].flat_map(run => run)
     prove are_equal(equal)
+    prove light == done + equal + runs[i + 1..].flat_map(run => run)
+    prove equal.sum() == equal.size * equal[0] by {
+      sum_bounds(equal, weight => Int(weight), equal[0], equal[0])
+    }
+
+    prove done.sum() + equal.sum() <= light.sum()
     var left = equal.size, count = 1
     while left > 0 {
       invariant left <= equal.size and count == equal.size - left + 1
       invariant have_same_totals(made, done + equal[..equal.size - max(left, 0)], limit)
+      invariant made.sum() <= done.sum() + (equal.size - max(left, 0)) * equal[0]
 
       proof add_bundle(made, done, equal, count - 1, min(count, left), limit)
+      prove min(count, left) * equal[0] <= equal.size * equal[0]
+      prove done.sum() >= 0
       bundle = min(count, left) * equal[0]
       if bundle <= limit { made.push(bundle) }
       left -= count
@@ -80,7 +100,6 @@ fn bundles(weights: [Grams], limit: Int) -> List<Grams> {
     prove runs[..i + 1].flat_map(run => run) == done + equal
   }
 
-  prove runs.flat_map(run => run) == light
   spec unsorted = made
   sorted = made.sorted()
   prove every total in 0..=limit { can_make(sorted, total) == can_make(weights, total) } by {
@@ -93,6 +112,7 @@ fn bundles(weights: [Grams], limit: Int) -> List<Grams> {
 }
 
 pub fn Totals.of(group: [Trinket], limit: Int) -> Totals {
+  proved require limit >= 0, subsets.weights_of(group).sum() <= Int.max_value()
   claim every total in 0..=limit { result.has_bit_for(total) == has_total(group, total) }
   claim result.limit == limit
 

@@ -4,6 +4,7 @@ pub type Grams = Int where it >= 1
 pub data Trinket { name_at: Size, grams: Grams }
 
 pub fn weigh(group: [Trinket]) -> Int {
+  proved require weight(group) <= Int.max_value()
   claim result == weight(group)
 
   group.sum(trinket => trinket.grams)
