@@ -95,7 +95,6 @@ inline fn choose(weights: [Weight; 8], size: Size, target: Int) -> Int? {
   front = Four.of(weights[7], weights[6], weights[5], weights[4])
   share = try front_share(front, back, Weight(target))
   (in_front, in_back) = (try front.subset(share), try back.subset(i32(target) - share))
-  prove ((in_front << 4) | in_back) >> 4 == in_front and ((in_front << 4) | in_back) & 15 == in_back
   (in_front << 4) | in_back
 }
 

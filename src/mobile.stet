@@ -41,7 +41,7 @@ pub fn hang(edit group: [Trinket], grams: Int) -> Arm {
   require group.size >= 2
   proved require grams == weight(group)
 
-  // It always comes up with an arm, if there's the memory. The pivot's check of its gcd stays.
+  // It comes up with an arm, unless memory or stack runs out or the pivot's own checks fail.
   claim terminates
   claim never panics except [pivot_distances, "deep recursion"]
 
@@ -71,11 +71,10 @@ pub fn hang(edit group: [Trinket], grams: Int) -> Arm {
     subsets.rest_is_a_total(old group, weight(a))
   }
 
-  // Either of the first two trinkets could hang alone, so the best split has something on each end.
+  // The first trinket could hang alone, so the best split has something on each end.
   proof subsets.side_is_a_total(old group, (old group)[..1], (old group)[1..])
   proof subsets.rest_is_a_total(old group, (old group)[0].grams)
   prove weight((old group)[1..]) >= (old group)[1].grams
-  prove lighter > 0
   (left_distance, right_distance) = pivot_distances(lighter, grams - lighter)
   Arm {
     cut,

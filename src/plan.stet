@@ -31,6 +31,7 @@ spec fn share_out(branches: [Branch], trinkets: [Trinket]) -> Bool {
   }
 }
 
+// True if the branch's weight, and what's due on its page, are those of its own trinkets.
 spec fn is_loaded(branch: Branch, trinkets: [Trinket]) -> Bool {
   branch.start < branch.end <= trinkets.size
     and branch.grams == weight(trinkets[branch.start..branch.end])
@@ -76,7 +77,6 @@ pub fn Plan.next(edit self) -> Section? {
 
   var branch = try @waiting.pop()
   while branch.end - branch.start > @section_size {
-    invariant share_out(@waiting, @trinkets)
     invariant branch.end == start_of(@waiting, @trinkets) and is_loaded(branch, @trinkets)
     invariant is_permutation(@trinkets[branch.start..], (old self).remaining())
 
@@ -85,9 +85,6 @@ pub fn Plan.next(edit self) -> Section? {
     prove @trinkets[branch.start..] == @trinkets[branch.start..branch.end] + before[branch.end..]
     prove before[branch.start..] == before[branch.start..branch.end] + before[branch.end..]
     prove is_permutation(@trinkets[branch.start..], before[branch.start..])
-    prove every other in @waiting {
-      @trinkets[other.start..other.end] == before[other.start..other.end]
-    }
 
     branch.page.add_arm(arm, proof_only(@trinkets[branch.start..branch.end]))
     branch.page.begin_left()

@@ -53,10 +53,7 @@ pub fn gather(edit group: [Trinket], grams: Int, target: Int, place: Place) -> I
     return handful.gather(edit group, target, place)
   }
 
-  if group.size == 1 {
-    proof subsets.one_more(group, 0, target)
-    return none
-  }
+  if group.size == 1 { return none }
 
   // The largest share would take all of the front or none of the back, which leaves a small target
   // in just one of them. In a large group that nearly always works, so it's tried first. The other
@@ -155,8 +152,6 @@ fn long_share(front: [Trinket], front_grams: Int, back: [Trinket], target: Int) 
 
   var reach = min(max(first_reach, (front_grams - target).abs()), most)
   loop {
-    invariant 0 <= reach <= most
-
     if share_between(front, front_grams, back, target, most - reach, most) is some(share) {
       return share
     }
@@ -209,11 +204,6 @@ fn share_between(
       subsets.rest_is_a_total(front, share - k)
       bits.reversed_bits(front_totals.word_from(share - (word_bits - 1)))
       prove has_bit(front_word, k) == has_total(front, share - k)
-    }
-
-    proof bits.lowest_bit(in_both)
-    prove every passed in max(share - word_bits + 1, least)..=share {
-      if is_share(front, back, target, passed) { has_bit(in_both, share - passed) }
     }
 
     if in_both != 0 {

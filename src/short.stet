@@ -26,16 +26,13 @@ pub simd fn largest_total<n>(group: [Trinket], ceiling: Size) -> Int {
   simd512.enable()
   var totals = [u64(0); 2 * n]
   done = begin<n>(edit totals[n..], group, 0, :up)
-  proof zeros_below(totals, n, group[..done], 0)
   for i in done..group.size {
     invariant shows_totals(totals, group[..i], n * word_bits, :up)
 
     add_up<n>(edit totals, group, i, proof_only(0))
   }
 
-  spec all = totals
   proof subsets.total_is_in_range(group, 0)
-  prove is_set(all, n * word_bits)
   last = ceiling / word_bits
   totals[n + last] &= u64.max_value() >> (word_bits - 1 - ceiling % word_bits)
   in_use = words_in_use<n>(k => totals[n + k]) & (u64.max_value() >> (word_bits - 1 - last))
@@ -44,11 +41,8 @@ pub simd fn largest_total<n>(group: [Trinket], ceiling: Size) -> Int {
   prove every total in 0..(last + 1) * word_bits {
     has_bit(totals[n + total / word_bits], total % word_bits)
       == (total <= ceiling and has_total(group, total))
-  } by {
-    prove is_set(all, n * word_bits + total) == has_total(group, total)
   }
 
-  prove has_bit(totals[n], 0)
   prove has_bit(in_use, 0)
   proof vector.highest_bit(in_use)
   prove index <= last
@@ -81,6 +75,8 @@ pub simd fn largest_share<n>(front: [Trinket], back: [Trinket], target: Size) ->
   // Each shift waits for the one before it, so the two vectors take turns.
   for i in done..back.size {
     invariant shows_totals(made, front[..min(i, front.size)], n * word_bits, :up)
+
+    // Bit t is set if the back's trinkets so far can make t up to the target.
     invariant shows_totals(needed, back[..i], target, :down)
 
     if i < front.size { add_up<n>(edit made, front, i, proof_only(0)) }
@@ -140,6 +136,8 @@ pub simd fn smallest_in_both<n>(
       n * word_bits + front_start,
       :up,
     )
+
+    // The back may have more trinkets than the front, so it's the one that `i` counts.
     invariant shows_totals(back_totals, back[..i], n * word_bits + back_start, :up)
 
     if i < front.size {
@@ -184,7 +182,6 @@ inline fn begin<n>(edit words: [u64], group: [Trinket], start: Size, direction: 
   set_bit<n>(edit words, start)
   [first, second, third, ..] = group else return 0
   prove first.grams + second.grams + third.grams == weight(group[..3])
-  prove weight(group[..3]) <= weight(group)
   sign = direction.sign
   (a, b, c) = (sign * first.grams, sign * second.grams, sign * third.grams)
   set_bit<n>(edit words, start + a)
@@ -252,7 +249,6 @@ inline fn add_down<n>(edit words: [u64; 2 * n], group: [Trinket], i: Size, start
   spec before = words
   proof is_empty_before_start(before, group[..i], start, :down)
   or_shifted_down<n>(edit words, group[i].grams)
-  proof shift_adds_trinket(words, before, group, i, start, :down)
 }
 
 // The vector is the upper half of `words`, and the lower half has the zeros that are shifted in.

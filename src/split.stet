@@ -19,10 +19,6 @@ pub fn lighter_side_first(edit group: [Trinket], grams: Int) -> (Int, Int) {
     prove every total in 0..=grams {
       has_total(group, total)
         == (total == 0 or total == group[0].grams or total == group[1].grams or total == grams)
-    } by {
-      subsets.one_more(group, 1, total)
-      subsets.one_more(group, 0, total)
-      subsets.one_more(group, 0, total - group[1].grams)
     }
 
     lighter = Int(group[1].grams < group[0].grams)
@@ -69,19 +65,6 @@ fn largest_total(group: [Trinket], ceiling: Int) -> Int {
   if group is [a, b, c] {
     // One of three has to hang alone, and the heaviest is always the best.
     heaviest = max(a.grams, max(b.grams, c.grams))
-    prove every total in 0..=ceiling {
-      has_total(group, total)
-        == (total == 0
-          or total == a.grams
-          or total == b.grams
-          or total == c.grams
-          or total == a.grams + b.grams
-          or total == a.grams + c.grams
-          or total == b.grams + c.grams)
-    } by {
-      subsets.totals_of_three(group, total)
-    }
-
     return min(heaviest, a.grams + b.grams + c.grams - heaviest)
   }
 
@@ -99,6 +82,8 @@ fn round_to_divisor(ceiling: Int, group: [Trinket]) -> Int {
   var common = 0
   for i, trinket in group {
     invariant common >= 0 and (common > 0) == (i > 0)
+
+    // It divides every weight so far.
     invariant every j in 0..i { group[j].grams % common == 0 }
 
     if common > 0 and trinket.grams % common == 0 { continue }

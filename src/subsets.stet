@@ -18,7 +18,7 @@ pub spec fn are_positive(weights: [Int]) -> Bool {
   every grams in weights { grams > 0 }
 }
 
-pub proof fn none_or_all(weights: [Int]) {
+proof fn none_or_all(weights: [Int]) {
   claim can_make(weights, 0) and can_make(weights, weights.sum())
 }
 
@@ -32,22 +32,11 @@ pub proof fn is_in_range(weights: [Int], total: Int) {
   }
 }
 
-// What a subset leaves out is a subset too.
-pub proof fn left_out(weights: [Int], total: Int) {
-  claim can_make(weights, total) == can_make(weights, weights.sum() - total)
-
-  if weights.last() is some(last) {
-    left_out(weights[..weights.size - 1], total)
-    left_out(weights[..weights.size - 1], total - last)
-  }
-}
-
 // A total of the front and one of the back add up to a total of the whole.
-pub proof fn shares_add_up(front: [Int], back: [Int], share: Int, rest: Int) {
+proof fn shares_add_up(front: [Int], back: [Int], share: Int, rest: Int) {
   claim if can_make(front, share) and can_make(back, rest) { can_make(front + back, share + rest) }
 
   if back.last() is some(last) {
-    prove (front + back)[..front.size + back.size - 1] == front + back[..back.size - 1]
     shares_add_up(front, back[..back.size - 1], share, rest)
     shares_add_up(front, back[..back.size - 1], share, rest - last)
   }
@@ -73,12 +62,8 @@ proof fn take_out(weights: [Int], at: Int, total: Int) {
 
   (rest, last) = (weights[..weights.size - 1], weights[weights.size - 1])
   if at < rest.size {
-    prove weights.without(at) == rest.without(at) + [last]
-    prove weights.without(at)[..rest.size - 1] == rest.without(at)
     take_out(rest, at, total)
     take_out(rest, at, total - last)
-  } else {
-    prove weights.without(at) == rest
   }
 }
 
@@ -87,9 +72,6 @@ pub proof fn zeros_are_ignored(weights: [Int], total: Int) {
 
   if weights.last() is some(last) {
     rest = weights[..weights.size - 1]
-    kept = rest.filter(grams => grams != 0)
-    prove weights.filter(grams => grams != 0) == if last != 0 { kept + [last] } else { kept }
-    prove (kept + [last])[..kept.size] == kept
     zeros_are_ignored(rest, total)
     zeros_are_ignored(rest, total - last)
   }
@@ -100,12 +82,9 @@ pub proof fn order_is_ignored(a: [Int], b: [Int], total: Int) {
   claim can_make(a, total) == can_make(b, total)
   decreases a.size
 
-  permutation_size(a, b)
   if a.last() is some(last) {
-    prove b.has(last)
     if b.find(last) is some(at) {
       rest = a[..a.size - 1]
-      prove is_permutation(rest, b.without(at))
       take_out(b, at, total)
       order_is_ignored(rest, b.without(at), total)
       order_is_ignored(rest, b.without(at), total - last)
@@ -113,21 +92,13 @@ pub proof fn order_is_ignored(a: [Int], b: [Int], total: Int) {
   }
 }
 
-// The rest say the same things of a group of trinkets.
+// The lemmas from here on are about groups of trinkets.
 pub proof fn total_is_in_range(group: [Trinket], total: Int) {
   claim has_total(group, 0) and has_total(group, weight(group))
   claim if has_total(group, total) { 0 <= total <= weight(group) }
 
   none_or_all(weights_of(group))
   is_in_range(weights_of(group), total)
-}
-
-pub proof fn one_more(group: [Trinket], i: Int, total: Int) {
-  require 0 <= i < group.size
-  claim has_total(group[..i + 1], total)
-    == (has_total(group[..i], total) or has_total(group[..i], total - group[i].grams))
-
-  prove weights_of(group[..i + 1])[..i] == weights_of(group[..i])
 }
 
 pub proof fn totals_of_three(group: [Trinket], total: Int) {
@@ -143,24 +114,18 @@ pub proof fn totals_of_three(group: [Trinket], total: Int) {
       or total == a + c
       or total == b + c
       or total == a + b + c)
-
-  prove can_make(weights_of(group[..3]), total)
-    == can_make([Int(group[0].grams), group[1].grams, group[2].grams], total)
-  unfold can_make(weights_of(group[..3]), total) 4
 }
 
 pub proof fn same_trinkets(a: [Trinket], b: [Trinket], total: Int) {
   require is_permutation(a, b)
   claim has_total(a, total) == has_total(b, total)
 
-  permutation_map(a, b, trinket => Int(trinket.grams))
   order_is_ignored(weights_of(a), weights_of(b), total)
 }
 
+// What a subset leaves out is a subset too.
 pub proof fn rest_is_a_total(group: [Trinket], total: Int) {
   claim has_total(group, total) == has_total(group, weight(group) - total)
-
-  left_out(weights_of(group), total)
 }
 
 // However the trinkets are dealt into two sides, each side's weight is one of the totals. So
@@ -171,19 +136,17 @@ pub proof fn side_is_a_total(group: [Trinket], side: [Trinket], rest: [Trinket])
 
   total_is_in_range(side, 0)
   total_is_in_range(rest, 0)
-  prove weights_of(side + rest) == weights_of(side) + weights_of(rest)
   shares_add_up(weights_of(side), weights_of(rest), weight(side), 0)
   same_trinkets(side + rest, group, weight(side))
 }
 
+// What divides every weight divides every total.
 pub proof fn shares_divisor(group: [Trinket], divisor: Int, total: Int) {
   require divisor > 0, every trinket in group { trinket.grams % divisor == 0 }
   claim if has_total(group, total) { total % divisor == 0 }
 
   if group.last() is some(last) {
     rest = group[..group.size - 1]
-    one_more(group, rest.size, total)
-    total_is_in_range(rest, total - last.grams)
     shares_divisor(rest, divisor, total)
     shares_divisor(rest, divisor, total - last.grams)
   }
@@ -194,6 +157,7 @@ pub spec fn is_share(front: [Trinket], back: [Trinket], total: Int, share: Int) 
   has_total(front, share) and has_total(back, total - share)
 }
 
+// Wherever a group is cut in two, each of its totals can be shared between the parts.
 pub proof fn has_a_share(group: [Trinket], middle: Int, total: Int) {
   require 0 <= middle <= group.size
   claim if has_total(group, total) {
@@ -201,9 +165,7 @@ pub proof fn has_a_share(group: [Trinket], middle: Int, total: Int) {
   }
 
   (front, back) = (group[..middle], group[middle..])
-  prove weights_of(group) == weights_of(front) + weights_of(back)
   share = share_of(weights_of(front), weights_of(back), total)
   total_is_in_range(front, share)
   total_is_in_range(back, total - share)
-  prove if has_total(group, total) { is_share(front, back, total, share) }
 }

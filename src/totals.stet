@@ -26,24 +26,21 @@ pub fn Totals.new(weights: [Grams], limit: Int) -> Totals {
   claim result.limit == limit
 
   usable = bundles(weights, limit)
-  prove every count in 0..=usable.size { 0 <= usable[..count].sum() <= usable.sum() }
   top = min(usable.sum(), limit)
   var words = List.filled(top / word_bits + 1, u64(0)), reach = 0
   words[0] = 1
   for i, weight in usable {
     invariant words.size == top / word_bits + 1 and reach == min(usable[..i].sum(), top)
+
+    // The vector has the totals of the weights so far.
     invariant every total in 0..=limit { is_set(words, total) == can_make(usable[..i], total) }
 
     spec before = words
-    prove usable[..i + 1].sum() == usable[..i].sum() + weight
     prove weight <= top
     reach = min(reach + weight, top)
     or_shifted(edit words[..reach / word_bits + 1], weight)
     prove every total in 0..=limit { is_set(words, total) == can_make(usable[..i + 1], total) } by {
-      prove usable[..i + 1][..i] == usable[..i]
-      subsets.is_in_range(usable[..i + 1], total)
       subsets.is_in_range(usable[..i], total - weight)
-      prove is_set(before, total - weight) == can_make(usable[..i], total - weight)
       prove if total / 64 <= reach / 64 {
         is_set(words[..reach / 64 + 1], total)
           == (is_set(before, total) or is_set(before, total - weight))
@@ -51,7 +48,6 @@ pub fn Totals.new(weights: [Grams], limit: Int) -> Totals {
     }
   }
 
-  proof subsets.none_or_all(usable)
   Totals { words, limit }
 }
 
@@ -61,8 +57,8 @@ pub fn Totals.new(weights: [Grams], limit: Int) -> Totals {
 // A weight over the limit is in no total that matters, so it takes neither room nor time. Going
 // from light to heavy keeps the part of the vector that's in use short for as long as possible.
 fn bundles(weights: [Grams], limit: Int) -> List<Grams> {
-  claim every total in 0..=limit { can_make(result, total) == can_make(weights, total) }
   proved require weights.sum() <= Int.max_value()
+  claim every total in 0..=limit { can_make(result, total) == can_make(weights, total) }
   claim result.sum() <= weights.sum() and every bundle in result { bundle <= limit }
 
   light = weights.filter(weight => weight <= limit).sorted()
@@ -90,7 +86,6 @@ fn bundles(weights: [Grams], limit: Int) -> List<Grams> {
 
       proof add_bundle(made, done, equal, count - 1, min(count, left), limit)
       prove min(count, left) * equal[0] <= equal.size * equal[0]
-      prove done.sum() >= 0
       bundle = min(count, left) * equal[0]
       if bundle <= limit { made.push(bundle) }
       left -= count
@@ -127,7 +122,6 @@ pub fn Totals.word_from(self, start: Int) -> u64 {
   index = start.floor_div(word_bits)
   bits = start.floor_mod(word_bits)
   (word, above) = (@words.get(index) else 0, @words.get(index + 1) else 0)
-  proof vector.shifted_down(word, above, bits)
   (word >> bits) | ((above <<% 1) <<% (word_bits - 1 - bits))
 }
 
@@ -141,14 +135,12 @@ pub fn Totals.largest_up_to(self, ceiling: Int) -> Int {
   var index = last_bit / word_bits
   var word = @words[index] & (u64.max_value() >> (word_bits - 1 - last_bit % word_bits))
   while word == 0 {
-    invariant 0 <= index <= last_bit / word_bits
     invariant every k in 0..word_bits {
       has_bit(word, k) == (index * word_bits + k <= ceiling and has_bit(@words[index], k))
     }
 
     invariant every total in (index + 1) * word_bits..=ceiling { not @has_bit_for(total) }
 
-    proof vector.highest_bit(word)
     index -= 1
     word = @words[index]
   }
@@ -173,14 +165,10 @@ pub fn Totals.smallest_from(self, floor: Int) -> Int? {
       has_bit(word, k) == (index * word_bits + k >= floor and has_bit(@words[index], k))
     }
 
-    invariant every total in floor..index * word_bits { not @has_bit_for(total) }
-
-    proof vector.lowest_bit(word)
     index += 1
     word = try @words.get(index)
   }
 
-  proof vector.lowest_bit(word)
   total = index * word_bits + word.trailing_zeros()
   if total <= @limit { total } else { none }
 }

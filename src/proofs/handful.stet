@@ -44,8 +44,6 @@ proof fn four_has_lane(weights: [Int], total: Int) {
       subset_weight(k, weights[0], weights[1], weights[2], weights[3]) == total
     }
   }
-
-  unfold can_make(weights, total) 5
 }
 
 spec fn front_of(weights: [Weight; 8]) -> [Int] { [weights[7], weights[6], weights[5], weights[4]] }
@@ -89,7 +87,6 @@ proof fn subset_picks_trinkets(
 
   spec slots = layout_by_size[group.size].slots
   claim picked_weight(before, slots, subset, group.size) == slots_weight(subset, weights) by {
-    cases group.size
     unfold picked_weight(before, slots, subset, group.size) 9
   }
 }
@@ -100,10 +97,8 @@ proof fn first_slots(size: Int, subset: Int, goes_first: Bool, first: Int) {
   require first == (if goes_first { subset } else { ~subset }) & Int(layout_by_size[size].used)
 
   spec slots = layout_by_size[size].slots
-  claim first.count_ones() == slots[..size].count(slot => has(first, Int(slot))) by { cases size }
+  claim first.count_ones() == slots[..size].count(slot => has(first, Int(slot)))
   claim every i in 0..size {
     has(first, Int(slots[i])) == (has(subset, Int(slots[i])) == goes_first)
-  } by {
-    cases size
   }
 }

@@ -58,7 +58,6 @@ proof fn shift_adds_trinket(
       == has_total(group[..i + 1], if direction is :up { bit - start } else { start - bit })
   } by {
     total = if direction is :up { bit - start } else { start - bit }
-    subsets.one_more(group, i, total)
     subsets.total_is_in_range(group[..i], total - group[i].grams)
   }
 }
@@ -73,7 +72,6 @@ proof fn zeros_below(words: [u64], n: Int, group: [Trinket], start: Int) {
     is_set(words, bit) == has_total(group, bit - n * word_bits - start)
   } by {
     subsets.total_is_in_range(group, bit - n * word_bits - start)
-    prove is_set(words, bit) == is_set(words[n..], bit - n * word_bits)
   }
 }
 
@@ -86,6 +84,5 @@ proof fn zeros_above(words: [u64], n: Int, group: [Trinket], start: Int) {
     is_set(words, bit) == has_total(group, start - bit)
   } by {
     subsets.total_is_in_range(group, start - bit)
-    prove is_set(words, bit) == is_set(words[..n], bit)
   }
 }

@@ -15,10 +15,6 @@ proof fn heavy_ones_are_unused(weights: [Int], limit: Int, total: Int) {
 
   if weights.last() is some(last) {
     rest = weights[..weights.size - 1]
-    light = rest.filter(weight => weight <= limit)
-    prove weights.filter(weight => weight <= limit)
-      == if last <= limit { light + [last] } else { light }
-    prove (light + [last])[..light.size] == light
     heavy_ones_are_unused(rest, limit, total)
     heavy_ones_are_unused(rest, limit, total - last)
     subsets.is_in_range(rest, total - last)
@@ -47,8 +43,6 @@ proof fn any_number_can_be_used(others: [Int], equal: [Int], count: Int, used: I
   decreases count
 
   if count > 0 {
-    fewer = others + equal[..count - 1]
-    prove (others + equal[..count])[..fewer.size] == fewer
     any_number_can_be_used(others, equal, count - 1, used, total)
     any_number_can_be_used(others, equal, count - 1, used - 1, total - equal[0])
   }
@@ -92,9 +86,6 @@ proof fn add_bundle(made: [Int], others: [Int], equal: [Int], count: Int, more: 
   )
 
   bundle = more * equal[0]
-  prove (others + equal)[others.size] == equal[0]
-  prove bundle > 0
-  prove (made + [bundle])[..made.size] == made
   prove every total in 0..=limit {
     can_make(if bundle <= limit { made + [bundle] } else { made }, total)
       == can_make(others + equal[..count + more], total)
