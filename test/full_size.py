@@ -88,3 +88,8 @@ check("a dozen kinds", "acd51a89809e", [rng.choice(kinds) for _ in range(2000)])
 check("50,000 of any weight", "ab36f15515a2", [rng.randint(1, 1000) for _ in range(50_000)])
 check("50,000 in steps of 5 g", "f303da8add47", [5 * rng.randint(1, 200) for _ in range(50_000)])
 check("50,000 of a dozen kinds", "c3f90fdd02ef", [rng.choice(kinds) for _ in range(50_000)])
+
+# Every total is a multiple of 3 or one more, and half is neither. So no search can stop early, and
+# few of the weights are equal.
+thirds = [3 * rng.randint(1, 333) for _ in range(1998)]
+check("many weights and no even split", "f43ecb6da7d2", thirds + [1, 3 if sum(thirds) % 2 == 0 else 6])
