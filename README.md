@@ -66,23 +66,35 @@ A group that can't be split in half needs a whole vector. That takes up to a bit
 group, and time that grows with its weight times the number of different weights.
 
 ## What's proved
-Of each arm that's designed:
-- Its two weights add up to the load that it was given.
-- It balances exactly: weight times distance is the same on both sides. That relies on the divisor
-  that reduces the fraction, which is checked on every call.
+These hold for every drawer that's accepted, of any size. They're about the arms and trinkets that
+are handed to src/page.stet to be written, and stop short of the text.
+- **Every trinket hangs exactly once,** and nothing else does. The plan's sections cover the drawer
+  once, and a section can't be finished until each of its trinkets has been drawn.
+- **Every arm balances exactly.** The weight given for an end is that of the trinkets that really
+  hang from it, and weight times distance is the same on both sides. That relies on the divisor that
+  reduces the fraction, which is checked on every call. So is that the pivot is between the ends.
+- **Something hangs from both ends of every arm,** and the left is never the heavier.
+- **No arm's trinkets could be split more evenly,** however they were dealt into two sides.
+- **A bit of a vector, long or short, is set just when a subset makes that total,** for all the
+  totals that the search asks about. The trinkets that make a total are always found.
+- **Designing an arm always ends,** with no overflow, bad index or other panic, apart from those
+  checks on the pivot. It can still run out of memory, as it does on a few trinkets of a million
+  tonnes each. The proof also leaves out running out of stack.
 
 A drawer that's accepted is also proved to have at least one trinket, and a total that's the sum of
-their weights and doesn't overflow. It's checked on every run that each arm has something on both
-ends, and its pivot between them.
+their weights and doesn't overflow.
+
+The rules for an arm are `is_right_for` in src/mobile.stet, and `Page.add_arm` takes no arm that
+breaks them. src/subsets.stet and src/bits.stet have the terms that the searches are proved against,
+and src/proofs/ has other lemmas. None of those is compiled.
 
 ## What's only tested
-- That every trinket hangs exactly once, and that the weight given for an end is that of the trinkets
-  that really hang from it. Both are tested claims in src/mobile.stet.
-- That each split is the most even one. It's compared with trying every subset on groups of up to
-  twelve, and with a plain search or the weights' common divisor on every arm of mobiles of 2,000 and
-  50,000.
-- That the plan is exactly the one that the plain version in src/plain.tests gives, on twelve shapes
-  of drawer and however it's cut into sections.
-- That the search finishes, and how long it takes. Memory was measured by hand.
-- That the drawer is read correctly, and that the printed plan shows the arms that were designed.
-  test/full_size.py reads plans back, and holds them to all of the rules above.
+- That the drawer is read correctly, and that one with a mistake gets a message and no plan.
+- That the text shows the arms and trinkets that were designed, with the right names, numbers and
+  margins, and that main prints every section in order, on one core or several. test/full_size.py
+  reads plans of 2,000 and 50,000 trinkets back, and holds them to the rules above.
+- Which of several equally even splits is used, and that a pivot's fraction is in lowest terms. The
+  plan is exactly the one that the plain version in src/plain.tests gives, on twelve shapes of drawer
+  and however it's cut into sections.
+- That two thousand trinkets take under two seconds, and under a megabyte to design and draw, even if
+  they can't be split in half. The table's figures were measured by hand.
