@@ -103,3 +103,7 @@ test "so are two thousand that can't be split in half" {
   expect weights.sum() % 6 == 4
   expect_little_memory(weights)
 }
+
+test "so are three heavy trinkets whose heaviest isn't listed first" {
+  expect_little_memory([1_000_000_000, 2_000_000_000, 2_500_000_000])
+}
