@@ -1,3 +1,5 @@
+import random
+import tasks
 import ./plain { SmallGroup }
 import ./trinket { weigh }
 
@@ -11,7 +13,7 @@ fn inspect(edit group: [Trinket]) {
 
   Arm { cut, left, right } = hang(edit group, weigh(group))
   (left_grams, right_grams) = (weigh(group[..cut]), weigh(group[cut..]))
-  expect left_grams * left.distance == right_grams * right.distance
+  expect i128(left_grams) * left.distance == i128(right_grams) * right.distance
   expect left.distance.gcd(right.distance) == 1
   expect right_grams - left_grams
     == plain.least_difference(group.map(trinket => Int(trinket.grams)))
@@ -39,4 +41,19 @@ test "every arm balances and is as even as the best of all subsets" (group: Smal
 test "ties, and weights that double so that every split is lopsided" {
   expect_good_mobile(List.filled(each(2..10), 7))
   expect_good_mobile(List.filled_by(10, i => 1 << i))
+}
+
+// Any three of these can be added up. They may be equal, close together or far apart.
+fn three_of_any_scale(seed: u64) -> List<Int> {
+  var rng = random.new(seed)
+  base = rng.between(1, 1 << rng.between(0, 60))
+  List.filled_by(3, _ => base * rng.between(0, 1) + rng.between(1, 1 << rng.between(0, 60)))
+}
+
+test "two or three trinkets are hung in a megabyte, whatever their weights and order" (seed: u64) {
+  weights = three_of_any_scale(seed)
+  tasks.isolated(limits: tasks.Limits { memory: 1 << 20 }, () => {
+    expect_good_mobile(weights[..2])
+    for first in 0..3 { expect_good_mobile(weights[first..] + weights[..first]) }
+  })
 }
