@@ -27,6 +27,8 @@ pub fn lighter_side_first(edit group: [Trinket], grams: Int) -> (Int, Int) {
     return (1, first.grams)
   }
 
+  if group.size == 3 { return split_three(edit group, grams) }
+
   // The sides add up to the whole, so the total that's nearest to half from below is as near as
   // any from above.
   var ceiling = grams / 2
@@ -50,6 +52,34 @@ pub fn lighter_side_first(edit group: [Trinket], grams: Int) -> (Int, Int) {
   (size, target)
 }
 
+// One of three has to hang alone, and the heaviest is always the best, so this needs no vector.
+fn split_three(edit group: [Trinket], grams: Int) -> (Int, Int) {
+  proved require grams == weight(group), group.size == 3
+  claim is_permutation(group, old group)
+  claim 0 <= result.0 <= group.size and result.1 == weight(group[..result.0])
+  claim is_largest_total(old group, grams / 2, result.1)
+
+  (a, b, c) = (group[0], group[1], group[2])
+  heaviest = max(a.grams, max(b.grams, c.grams))
+  (alone, first, second) = if a.grams == heaviest {
+    (a, b, c)
+  } else if b.grams == heaviest {
+    (b, a, c)
+  } else {
+    (c, a, b)
+  }
+
+  // If the sides weigh the same, the one with the group's first trinket goes first.
+  pair = grams - heaviest
+  if heaviest < pair or (heaviest == pair and a.grams == heaviest) {
+    (group[0], group[1], group[2]) = (alone, first, second)
+    (1, heaviest)
+  } else {
+    (group[0], group[1], group[2]) = (first, second, alone)
+    (2, pair)
+  }
+}
+
 // True if some of the trinkets weigh `total`, and none weigh more without passing the ceiling.
 pub spec fn is_largest_total(group: [Trinket], ceiling: Int, total: Int) -> Bool {
   0 <= total <= ceiling
@@ -58,15 +88,8 @@ pub spec fn is_largest_total(group: [Trinket], ceiling: Int, total: Int) -> Bool
 }
 
 fn largest_total(group: [Trinket], ceiling: Int) -> Int {
-  proved require if group.size == 3 { ceiling == weight(group) / 2 }
   proved require 0 <= ceiling <= weight(group) <= Int.max_value()
   claim is_largest_total(group, ceiling, result)
-
-  if group is [a, b, c] {
-    // One of three has to hang alone, and the heaviest is always the best.
-    heaviest = max(a.grams, max(b.grams, c.grams))
-    return min(heaviest, a.grams + b.grams + c.grams - heaviest)
-  }
 
   if ceiling < short.bits_in_32 { return short.largest_total<32>(group, ceiling) }
   if ceiling < short.bits_in_64 { return short.largest_total<64>(group, ceiling) }

@@ -78,6 +78,12 @@ test "it picks the same split as the plain version" (shape: Shape, size: GroupSi
   expect_plain_split(shapes.weights(shape, size, seed))
 }
 
+test "it does so for any three weights of up to 6 g, which have every kind of tie" {
+  for code in 0..6.pow(3) {
+    expect_plain_split(List.filled_by(3, i => code / 6.pow(i) % 6 + 1))
+  }
+}
+
 test "it does so for each shape of drawer" {
   expect_plain_split(shapes.weights(each(Shape.all), each(5, 8, 9, 16, 17, 33, 70), 1))
 }
