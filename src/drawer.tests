@@ -18,6 +18,11 @@ test "blank lines, CR LF and a byte-order mark are ignored, and a repeated line 
   expect listed("\u{feff}brass key: 30\r\n\r\n  \nbrass key: 30\r\n") == [key, key]
 }
 
+test "a no-break space leaves a line blank, and a zero-width one is no name" {
+  expect listed("brass key: 30\n\u{a0}\nbrass key: 30\n") == [key, key]
+  expect parse("\u{200b}: 30") fails :in_line(1, :no_name)
+}
+
 test "a name can have any printable text" {
   name = each("#2 pencil", "clock, stuck at 10:15", "grelot doré", "鈴", "7")
   expect listed("{name}: 5") == [("{name}", 5)]
