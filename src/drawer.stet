@@ -52,7 +52,7 @@ pub simd fn parse(take contents: List<u8>) -> Drawer {
     } else {
       line = text[at..].cut('\n').0
       next += line.size + 1
-      if line.trim().is_empty() { continue }
+      if line.utf8() is some(written) and written.is_blank() { continue }
       parse_line(line) catch problem { fail Mistake.in_line(line_number, problem) }
     }
 
@@ -69,7 +69,7 @@ fn parse_line(line: [u8]) -> Entry {
   text = line.utf8() else fail Problem.not_utf8
   (before, some(after)) = text.cut_last(':') else fail Problem.no_colon
   name = unicode.trim(before)
-  if name.is_empty() { fail Problem.no_name }
+  if name.is_blank() { fail Problem.no_name }
   for c in name.chars {
     if c.is_unsafe_to_print() { fail Problem.unprintable }
   }

@@ -10,6 +10,13 @@ fn listed(contents: [u8]) -> List<(Text, Int)> {
   )
 }
 
+// True if there's nothing but spaces, which may have no width.
+fn looks_empty(bytes: [u8]) -> Bool {
+  bytes.utf8_lossy()
+    .char_list()
+    .all(c => c.is_space() or c is '\u{200b}'..='\u{200d}' | '\u{2060}' | '\u{feff}')
+}
+
 test "a weight may have a unit, and spaces around it" {
   expect listed(each("brass key: 30", "brass key:30g", " brass key :\t030 g \n")) == [key]
 }
@@ -18,9 +25,10 @@ test "blank lines, CR LF and a byte-order mark are ignored, and a repeated line 
   expect listed("\u{feff}brass key: 30\r\n\r\n  \nbrass key: 30\r\n") == [key, key]
 }
 
-test "a no-break space leaves a line blank, and a zero-width one is no name" {
-  expect listed("brass key: 30\n\u{a0}\nbrass key: 30\n") == [key, key]
-  expect parse("\u{200b}: 30") fails :in_line(1, :no_name)
+test "spaces of any kind leave a line blank, and are no name" {
+  blank = each("\u{a0}", "\u{200b}", "\u{b}", "\u{3000} \r", "\u{feff}\r", "\u{2060} \u{200b}")
+  expect listed("brass key: 30\n{blank}\nbrass key: 30\n") == [key, key]
+  expect parse("{blank}: 30".bytes) fails :in_line(1, :no_name)
 }
 
 test "a name can have any printable text" {
@@ -59,7 +67,7 @@ test "a damaged drawer is refused, or has a trinket for each line" (position: u8
   var contents = copy "clé: 30 g\r\n\nshell: 24\n".bytes
   contents[Int(position) % contents.size] = byte
   trinkets = listed(contents) catch _ { return }
-  expect trinkets.size == contents.split('\n').filter(line => not line.trim().is_empty()).size
+  expect trinkets.size == contents.split('\n').filter(line => not looks_empty(line)).size
 }
 
 // What a drawer is read as.
@@ -69,7 +77,7 @@ type Reading = accepted(List<(Text, Int)>) | refused(Mistake)
 fn plain_reading(contents: [u8]) -> Reading {
   var trinkets = List<(Text, Int)>(), total = 0
   for index, line in (contents.strip_prefix("\u{feff}") else contents).split('\n').list() {
-    if line.trim().is_empty() { continue }
+    if looks_empty(line) { continue }
     trinket = plain_trinket(line) catch problem { return :refused(:in_line(index + 1, problem)) }
     total = total.checked_add(trinket.1) else return :refused(:in_line(index + 1, :too_heavy))
     trinkets.push(trinket)
@@ -82,7 +90,7 @@ fn plain_trinket(line: [u8]) -> (Text, Int) {
   text = line.utf8() else fail Problem.not_utf8
   (before, some(after)) = text.cut_last(':') else fail Problem.no_colon
   name = unicode.trim(before)
-  if name.is_empty() { fail Problem.no_name }
+  if looks_empty(name) { fail Problem.no_name }
   if name.char_list().any(c => c.is_unsafe_to_print()) { fail Problem.unprintable }
   (name, parse_grams(after))
 }
