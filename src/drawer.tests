@@ -92,7 +92,22 @@ fn plain_trinket(line: [u8]) -> (Text, Int) {
   name = unicode.trim(before)
   if looks_empty(name) { fail Problem.no_name }
   if name.char_list().any(c => c.is_unsafe_to_print()) { fail Problem.unprintable }
-  (name, parse_grams(after))
+  (name, plain_grams(after))
+}
+
+fn plain_grams(text: Str) -> Int {
+  var chars = unicode.trim(text).char_list()
+  if chars.last() == 'g' { _ = chars.pop() }
+  while chars.last() is some(c) and c.is_space() { _ = chars.pop() }
+  if chars.is_empty() or chars.any(c => c is not '0'..='9') { fail Problem.not_whole_grams }
+
+  var grams = 0
+  for c in chars {
+    grams = Int.of(i128(grams) * 10 + (Int(c) - 0x30)) else fail Problem.too_heavy
+  }
+
+  if grams == 0 { fail Problem.weightless }
+  grams
 }
 
 // The lines after it make the drawer long enough for this one to be read the quick way.
