@@ -119,6 +119,9 @@ pub fn Page.add_arm(edit self, arm: Arm, group: ProofOnly<[Trinket]>) {
 inline fn thousandths(part: Int, whole: Int) -> Int {
   require 0 <= part <= whole, whole > 0
 
+  // It's off by half a thousandth at most.
+  claim -whole <= 2 * (result * whole - 1000 * part) <= whole
+
   if whole > 1 << 40 { return Int(1000).mul_div(part, whole, :half_even) else never }
   (below, over) = (1000 * part / whole, 1000 * part % whole)
   below + Int(2 * over + below % 2 > whole)
