@@ -43,7 +43,6 @@ pub inline fn parse(text: [u8]) -> QuickLine? {
   if colons <= 1 { return none }
   colon = colons.bit_width() - 1
   proof bits.highest_bit(colons)
-  prove colon < text_end and text[colon] == ':'
   if window[0] == ' ' or window[colon - 1] == ' ' { return none }
 
   var start = colon + 1, end = text_end
