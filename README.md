@@ -39,7 +39,8 @@ read from standard input. This makes up two thousand trinkets:
 
 The exit code is 1 for a mistake in the drawer, 2 for a wrong command line or a file that can't be
 read, 101 if the plan couldn't be written, and 102 if memory ran out. The plan is printed as it's
-designed, so after 101 or 102 a part of it may have been printed.
+designed, so after 101 or 102 a part of it may have been printed. If its reader goes away, as after
+`| head`, it stops quietly with 141.
 
 ## How it works
 | File | What it does |
@@ -78,23 +79,28 @@ are handed to src/page.stet to be written, and stop short of the text.
 - **A bit of a vector, long or short, is set just when a subset makes that total,** for all the
   totals that the search asks about. The trinkets that make a total are always found.
 - **Designing an arm always ends,** with no overflow, bad index or other panic, apart from those
-  checks on the pivot. It can still run out of memory, as it does on a few trinkets of a million
+  checks on the pivot. It can still run out of memory, as it does on four trinkets of a million
   tonnes each. The proof also leaves out running out of stack.
+- **A pivot's percentage is worked out to the nearest tenth.**
 
 A drawer that's accepted is also proved to have at least one trinket, and a total that's the sum of
-their weights and doesn't overflow.
+their weights and doesn't overflow. When src/quick_line.stet reads a line, it takes just that line,
+and the weight that it returns is the number that's written after the last colon.
 
 The rules for an arm are `is_right_for` in src/mobile.stet, and `Page.add_arm` takes no arm that
 breaks them. src/subsets.stet and src/bits.stet have the terms that the searches are proved against,
 and src/proofs/ has other lemmas. None of those is compiled.
 
 ## What's only tested
-- That the drawer is read correctly, and that one with a mistake gets a message and no plan.
+- The rest of reading a drawer: the names, the lines that aren't read the quick way, that each line
+  becomes one trinket, and that a drawer gets a message and no plan just when it has a mistake.
 - That the text shows the arms and trinkets that were designed, with the right names, numbers and
-  margins, and that main prints every section in order, on one core or several. test/full_size.py
-  reads plans of 2,000 and 50,000 trinkets back, and holds them to the rules above.
+  margins, that a section keeps the lines of the arms above it, and that main prints every section in
+  order, on one core or several. test/full_size.py reads plans of 2,000 and 50,000 trinkets back, and
+  holds them to the rules above.
 - Which of several equally even splits is used, and that a pivot's fraction is in lowest terms. The
   plan is exactly the one that the plain version in src/plain.tests gives, on twelve shapes of drawer
   and however it's cut into sections.
 - That two thousand trinkets take under two seconds, and under a megabyte to design and draw, even if
-  they can't be split in half. The table's figures were measured by hand.
+  they can't be split in half, and that two or three take under a megabyte whatever they weigh. The
+  table's figures were measured by hand.
