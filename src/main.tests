@@ -1,5 +1,5 @@
 // These tests run the real main on a simulated machine.
-import server/scenarios { CommandResult, run_command, start_command }
+import server/scenarios { CommandResult, run_command, start_command, write_file }
 import ./plain
 import ./shapes
 
@@ -47,6 +47,40 @@ test "a drawer with a mistake gets a message and no plan" with scenarios {
 
     expect run_command("", input: "")
       == CommandResult { exit_code: 1, stderr: "mobile: the drawer has no trinkets\n" }
+  })
+}
+
+fn refusal(line_number: Int, message: Str) -> CommandResult {
+  CommandResult { exit_code: 1, stderr: "mobile: line {line_number}: {message}\n" }
+}
+
+test "two trinkets on one line get a message and no plan" with scenarios {
+  message =
+    "the line has more than one colon; give each trinket its own line, and keep colons out of names"
+  joined = "cork: 9\nbrass key: 30scallop shell: 24\npine cone: 22\ngoat bell: 41\n"
+    + "glass bead: 3\ntin soldier: 17\nanvil: 100001\n"
+  with_tool(() => {
+    expect run_command("", input: "cork: 9\nkey: 30, shell: 24\n") == refusal(2, message)
+    write_file("joined.txt", joined)
+    expect run_command("joined.txt") == refusal(2, message)
+    expect run_command("", input: "  horloge arrêtée à 10:15 : 200000 g\r\ncork: 9\r\n")
+      == refusal(1, message)
+  })
+}
+
+test "a line with one colon is a trinket, even if it looks like a time" with scenarios {
+  expected = """
+    2 trinkets, 24 g in all.
+    Each ┬ is an arm, with its left end listed first. Its pivot is measured from the
+    left end, and is followed by weight × distance for each side.
+
+    ┬ pivot at 5/8 (62.5%): 9 g × 5 = 15 g × 3
+    ├── cork: 9 g
+    └── clock at 10: 15 g
+
+    """
+  with_tool(() => {
+    expect run_command("", input: "clock at 10:15\ncork:9g\n") == CommandResult { stdout: expected }
   })
 }
 
