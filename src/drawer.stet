@@ -40,10 +40,17 @@ pub simd fn parse(take contents: List<u8>) -> Drawer {
     result.trinkets.size > 0 and result.trinkets.sum(trinket => trinket.grams) == result.grams
   }
 
+  // No trinket goes missing: there's one for each colon that was written.
+  claim if succeeds { result.trinkets.size == colon_count(old contents) }
+
   var text = contents, trinkets = List<Trinket>(), total = 0, line_number = 0
   trinkets.reserve_exact(text.count(byte => byte == '\n') + 1)
   var next = if text.starts_with(byte_order_mark) { byte_order_mark.size } else { 0 }
   while next < text.size {
+    invariant text.size == (old contents).size
+    invariant every i in next..text.size { text[i] == (old contents)[i] }
+    invariant trinkets.size == colon_count((old contents)[..min(next, text.size)])
+
     at = next
     line_number += 1
     entry = if quick_line.parse(text[at..]) is some(line) {
@@ -65,7 +72,11 @@ pub simd fn parse(take contents: List<u8>) -> Drawer {
   Drawer { names: text, trinkets, grams: total }
 }
 
+spec fn colon_count(text: [u8]) -> Int { text.count(byte => byte == ':') }
+
 fn parse_line(line: [u8]) -> Entry {
+  claim if succeeds { colon_count(line) == 1 }
+
   text = line.utf8() else fail Problem.not_utf8
   (before, some(after)) = text.cut_last(':') else fail Problem.no_colon
   name = unicode.trim(before)

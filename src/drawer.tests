@@ -70,8 +70,38 @@ test "a damaged drawer is refused, or has a trinket for each line" (position: u8
   expect trinkets.size == contents.split('\n').filter(line => not looks_empty(line)).size
 }
 
+// The lines are of both the kinds that are read quickly and those that aren't. Any of them may be
+// run into the next, and the spaces at the end let even the last be read the quick way.
+test "a drawer is read in full, or refused at the first line that has two trinkets" (_seed: u16) {
+  var contents = "", trinkets = List<(Text, Int)>(), first_joined: Int? = none
+  for line_number in 0..1 + Sim.below(6) {
+    if line_number > 0 {
+      is_joined = Sim.below(4) == 0
+      if is_joined and first_joined is none { first_joined = line_number }
+      contents.add(if is_joined { sim.one_of(["", " ", ", ", "; ", "\t", "\r"]) } else { "\n" })
+    }
+
+    name = sim.one_of(["key", "brass key", "7", "clé", "鈴：大"])
+    grams = 1 + Sim.below(1000)
+    contents.add("{name}{sim.one_of([":", ": ", " : "])}{grams}{sim.one_of(["", "g", " g"])}")
+    trinkets.push((name, grams))
+  }
+
+  contents.add(sim.one_of(["", "\n", "\n{" ".repeat(80)}"]))
+  trace(contents)
+  if first_joined is some(number) {
+    expect reading(contents) is :refused(:in_line(reported, _)) and reported == number
+  } else {
+    expect listed(contents) == trinkets
+  }
+}
+
 // What a drawer is read as.
 type Reading = accepted(List<(Text, Int)>) | refused(Mistake)
+
+fn reading(contents: [u8]) -> Reading {
+  Reading.accepted(listed(contents)) catch mistake { Reading.refused(mistake) }
+}
 
 // The plain version treats every line alike, and copies each name.
 fn plain_reading(contents: [u8]) -> Reading {
@@ -113,8 +143,7 @@ fn plain_grams(text: Str) -> Int {
 // The lines after it make the drawer long enough for this one to be read the quick way.
 fn expect_plain_reading(line: [u8]) {
   contents = concat([line, "\n", "bead: 12\n".repeat(8)])
-  reading = Reading.accepted(listed(contents)) catch mistake { Reading.refused(mistake) }
-  expect reading == plain_reading(contents)
+  expect reading(contents) == plain_reading(contents)
 }
 
 test "ordinary lines are read the quick way" {

@@ -19,12 +19,12 @@ pub data QuickLine { size: Size, name_size: Size, grams: Grams }
 
 // Reads the line that `text` starts with.
 pub inline fn parse(text: [u8]) -> QuickLine? {
-  // It reads one whole line, and the weight is the number that's written after the name's colon.
+  // It reads one whole line, and the weight is the number that's written after its only colon.
   claim if result is some(line) {
     line.name_size < line.size < text.size
       and text[line.size] == '\n'
       and (every i in 0..line.size { text[i] != '\n' })
-      and text[line.name_size] == ':'
+      and (every i in 0..line.size { (text[i] == ':') == (i == line.name_size) })
       and any start in line.name_size + 1..line.size {
         any end in start + 1..=line.size { has_weight_at(text, line, start, end) }
       }
