@@ -7,10 +7,6 @@
   trinkets. Heavier trinkets and larger drawers are accepted. But the spec's vector takes a bit for
   each gram, so four trinkets of about 10^9 g take 240 MB, and four of 10^12 g run out of memory.
   The alternative is a heaviest weight, above which a line is a mistake.
-- **Should a name be allowed a colon?** It is, for `clock, stuck at 10:15: 40`. The price is that two
-  slips go unnoticed: `key: 30 shell: 24` on one line is one trinket of 24 g, and `clock at 10:15`
-  with its weight forgotten weighs 15 g. The alternative is to refuse a second colon, which catches
-  the first, and to require a space after the colon, which catches the second.
 - **Does every arm need a whole bit vector?** The spec has the vector find "every total a group can
   make". It's read as the way to search, so shifts that can't change the answer are left out. A large
   group stops once the vectors of a part of it show that half can be made, and a group of two or
@@ -22,8 +18,8 @@
    weight is all that hangs from it.
 3. Every pivot is between its arm's ends, and something hangs from both ends.
 4. No arm's trinkets could have been split more evenly.
-5. A drawer gets a message and no plan unless each line is blank, or is a name, a colon and a weight.
-   No other line is skipped or guessed at.
+5. A drawer with a mistake in it gets a message and no plan. No line is skipped or guessed at: each
+   one that isn't blank has exactly one colon, and becomes exactly one trinket.
 6. Two thousand trinkets of up to a kilogram take a second or two at most, without a copy of the bit
    vector for each trinket.
 
@@ -31,8 +27,9 @@
 - The lighter side of an arm hangs on the left. Of equally even splits, the one that's used is the one
   that src/plain.tests picks, so the same drawer always gets the same plan, on any number of cores.
 - Two lines with the same name are two trinkets.
-- A drawer has no comments: `#2 pencil: 5` is a trinket. A name may have colons, since the weight
-  follows the last one, but no control characters.
+- A drawer has no comments: `#2 pencil: 5` is a trinket. A name has no control characters.
+- A line with more than one colon is reported as that whatever else is wrong with it, unless it isn't
+  UTF-8.
 - A line or a name is blank if it has nothing but spaces, including no-break and zero-width ones.
 - Only a drawer's first mistake is reported. An empty drawer is a mistake, and so is a total over
   2^63 - 1 g.

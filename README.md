@@ -37,6 +37,10 @@ read from standard input. This makes up two thousand trinkets:
 
     awk 'BEGIN { for (i = 1; i <= 2000; i++) print "trinket " i ": " 1 + int(rand() * 1000) }' | tmp/main
 
+A name can't have a colon, so a line with more than one is a mistake, whether it's
+`key: 30, shell: 24` or `clock, stuck at 10:15: 40`. Only the plain `:` counts. Spaces around it are
+optional, so `clock at 10:15` is `clock at 10`, weighing 15 g.
+
 The exit code is 1 for a mistake in the drawer, 2 for a wrong command line or a file that can't be
 read, 101 if the plan couldn't be written, and 102 if memory ran out. The plan is printed as it's
 designed, so after 101 or 102 a part of it may have been printed. If its reader goes away, as after
@@ -84,16 +88,18 @@ are handed to src/page.stet to be written, and stop short of the text.
 - **A pivot's percentage is worked out to the nearest tenth.**
 
 A drawer that's accepted is also proved to have at least one trinket, and a total that's the sum of
-their weights and doesn't overflow. When src/quick_line.stet reads a line, it takes just that line,
-and the weight that it returns is the number that's written after the last colon.
+their weights and doesn't overflow. It has as many trinkets as its text has colons, and a line only
+becomes a trinket if it has exactly one. When src/quick_line.stet reads a line, it takes just that
+line, and the weight that it returns is the number that's written after the colon.
 
 The rules for an arm are `is_right_for` in src/mobile.stet, and `Page.add_arm` takes no arm that
 breaks them. src/subsets.stet and src/bits.stet have the terms that the searches are proved against,
 and src/proofs/ has other lemmas. None of those is compiled.
 
 ## What's only tested
-- The rest of reading a drawer: the names, the lines that aren't read the quick way, that each line
-  becomes one trinket, and that a drawer gets a message and no plan just when it has a mistake.
+- The rest of reading a drawer: the names, the weights that aren't read the quick way, that a line
+  with no colon is only skipped if it's blank, and that a drawer gets a message and no plan just when
+  it has a mistake.
 - That the text shows the arms and trinkets that were designed, with the right names, numbers and
   margins, that a section keeps the lines of the arms above it, and that main prints every section in
   order, on one core or several. test/full_size.py reads plans of 2,000 and 50,000 trinkets back, and

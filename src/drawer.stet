@@ -1,7 +1,8 @@
 // Reads a drawer, which has a line such as `brass key: 30` for each trinket.
 //
 // The weight comes last so that all of it is checked. If it came first, `2 kg anvil` would be read
-// as 2 g. There are no comments, since `#2 pencil: 5` mustn't be left out of the mobile.
+// as 2 g. There are no comments, since `#2 pencil: 5` mustn't be left out of the mobile. A name
+// can't have a colon, or `key: 30, shell: 24` would be read as one trinket.
 import unicode
 import ./quick_line
 import ./trinket { Grams, Trinket }
@@ -9,6 +10,7 @@ import ./trinket { Grams, Trinket }
 pub table Problem | message: Str {
   not_utf8        | "the line isn't UTF-8"
   no_colon        | "expected a name, a colon and a weight, as in `brass key: 30`"
+  many_colons     | "the line has more than one colon; give each trinket its own line, and keep colons out of names"
   no_name         | "the trinket has no name"
   unprintable     | "the name has a tab or another control character"
   not_whole_grams | "the weight has to be in whole grams, as in `30` or `30 g`"
@@ -55,11 +57,14 @@ pub simd fn parse(take contents: List<u8>) -> Drawer {
     line_number += 1
     entry = if quick_line.parse(text[at..]) is some(line) {
       next += line.size + 1
+      proof one_colon(text[at..at + line.size], line.name_size)
+      proof colons_through_line(old contents, at, text[at..at + line.size])
       Entry { name_start: 0, name_end: line.name_size, grams: line.grams }
     } else {
       line = text[at..].cut('\n').0
       next += line.size + 1
-      if line.utf8() is some(written) and written.is_blank() { continue }
+      proof colons_through_line(old contents, at, line)
+      if is_blank(line) { continue }
       parse_line(line) catch problem { fail Mistake.in_line(line_number, problem) }
     }
 
@@ -74,19 +79,33 @@ pub simd fn parse(take contents: List<u8>) -> Drawer {
 
 spec fn colon_count(text: [u8]) -> Int { text.count(byte => byte == ':') }
 
+fn is_blank(line: [u8]) -> Bool {
+  claim if result { colon_count(line) == 0 }
+
+  text = line.utf8() else return false
+  prove every i, byte in line {
+    if byte == ':' { not text.is_blank() }
+  } by {
+    utf8_chars_cut(line, i)
+  }
+
+  text.is_blank()
+}
+
 fn parse_line(line: [u8]) -> Entry {
-  claim if succeeds { colon_count(line) == 1 }
+  claim if succeeds { colon_count(line) == 1 and result.name_end < line.size }
 
   text = line.utf8() else fail Problem.not_utf8
-  (before, some(after)) = text.cut_last(':') else fail Problem.no_colon
-  name = unicode.trim(before)
+  (before, some(after)) = text.cut(':') else fail Problem.no_colon
+  if after.has(':') { fail Problem.many_colons }
+  (indent, rest) = unicode.split_prefix_where(before, c => c.is_space())
+  name = unicode.trim(rest)
   if name.is_blank() { fail Problem.no_name }
   for c in name.chars {
     if c.is_unsafe_to_print() { fail Problem.unprintable }
   }
 
-  name_start = unicode.split_prefix_where(before, c => c.is_space()).0.size
-  Entry { name_start, name_end: name_start + name.size, grams: parse_grams(after) }
+  Entry { name_start: indent.size, name_end: indent.size + name.size, grams: parse_grams(after) }
 }
 
 fn parse_grams(text: Str) -> Grams {
@@ -97,4 +116,22 @@ fn parse_grams(text: Str) -> Grams {
 
   number = digits.parse_digits(10) else fail Problem.too_heavy
   Grams.of(number) else fail Problem.weightless
+}
+
+proof fn one_colon(line: [u8], colon: Int) {
+  require 0 <= colon < line.size, every i, byte in line { (byte == ':') == (i == colon) }
+  claim colon_count(line) == 1
+
+  prove line == line[..colon] + [':'] + line[colon + 1..]
+  prove colon_count(line[..colon]) == 0 and colon_count(line[colon + 1..]) == 0
+}
+
+proof fn colons_through_line(text: [u8], at: Int, line: [u8]) {
+  spec end = at + line.size
+
+  require 0 <= at, end <= text.size, text[at..end] == line, end == text.size or text[end] == '\n'
+
+  claim colon_count(text[..min(end + 1, text.size)]) == colon_count(text[..at]) + colon_count(line)
+
+  prove text[..end] == text[..at] + line
 }

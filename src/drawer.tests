@@ -31,9 +31,15 @@ test "spaces of any kind leave a line blank, and are no name" {
   expect parse("{blank}: 30".bytes) fails :in_line(1, :no_name)
 }
 
-test "a name can have any printable text" {
-  name = each("#2 pencil", "clock, stuck at 10:15", "grelot doré", "鈴", "7")
+test "a name can have any printable text but a plain colon" {
+  name = each("#2 pencil", "clock, stuck at 10：15", "10∶15", "grelot doré", "鈴", "7")
   expect listed("{name}: 5") == [("{name}", 5)]
+}
+
+test "a second colon is the mistake whatever else is wrong, unless the line isn't UTF-8" {
+  line = each("clock, stuck at 10:15: 40", "::", ":a: 4", "a::4", "a: 4:", "a:b: 0", "a: 1\rb: 2\r")
+  expect listed("{line}\n{" ".repeat(each(0, 80))}") fails :in_line(1, :many_colons)
+  expect parse([0xff, ':', ':', '4']) fails :in_line(1, :not_utf8)
 }
 
 test "a weight that isn't whole grams is refused, and not guessed at" {
@@ -46,7 +52,7 @@ test "a mistake is reported with its line, counting blank ones" {
   expect parse("a: 1\n : 4") fails :in_line(2, :no_name)
   expect parse("feather: 0") fails :in_line(1, :weightless)
   expect parse("\u{1b}[2Jbead: 4") fails :in_line(1, :unprintable)
-  expect parse("a: 1\rb: 2\r") fails :in_line(1, :unprintable)
+  expect parse("a\rb: 2\r") fails :in_line(1, :unprintable)
   expect parse([0xff, ':', '4']) fails :in_line(1, :not_utf8)
 }
 
@@ -90,7 +96,7 @@ test "a drawer is read in full, or refused at the first line that has two trinke
   contents.add(sim.one_of(["", "\n", "\n{" ".repeat(80)}"]))
   trace(contents)
   if first_joined is some(number) {
-    expect reading(contents) is :refused(:in_line(reported, _)) and reported == number
+    expect reading(contents) == :refused(:in_line(number, :many_colons))
   } else {
     expect listed(contents) == trinkets
   }
@@ -118,6 +124,7 @@ fn plain_reading(contents: [u8]) -> Reading {
 
 fn plain_trinket(line: [u8]) -> (Text, Int) {
   text = line.utf8() else fail Problem.not_utf8
+  if line.count(byte => byte == ':') > 1 { fail Problem.many_colons }
   (before, some(after)) = text.cut_last(':') else fail Problem.no_colon
   name = unicode.trim(before)
   if looks_empty(name) { fail Problem.no_name }

@@ -39,11 +39,12 @@ pub inline fn parse(text: [u8]) -> QuickLine? {
   if window[size] != '\n' { return none }
   prove every i in 0..size { text[i] != '\n' }
 
+  // This takes the first colon, so a second would be in the weight, which then isn't a number.
   colons = masks.bitmask_x64(k => window[k] == ':') & ((u64(1) << text_end) - 1)
-  if colons <= 1 { return none }
-  colon = colons.bit_width() - 1
-  proof bits.highest_bit(colons)
-  if window[0] == ' ' or window[colon - 1] == ' ' { return none }
+  if colons == 0 { return none }
+  colon = colons.trailing_zeros()
+  proof bits.lowest_bit(colons)
+  if colon == 0 or window[0] == ' ' or window[colon - 1] == ' ' { return none }
 
   var start = colon + 1, end = text_end
   if window[start] == ' ' { start += 1 }
