@@ -64,8 +64,10 @@ test "the total has to fit in an Int" {
 
 test "an empty drawer is refused" { expect parse(each("", "\n \n")) fails :no_trinkets }
 
-test "what's written is read back" (weights: List<u32>) {
-  trinkets = [key] + weights.map(n => ("bead {n}", Int(n) + 1))
+type AllowedWeight = Int where 1 <= it <= 100_000
+
+test "what's written is read back" (weights: List<AllowedWeight>) {
+  trinkets = [key] + weights.map(n => ("bead {n}", Int(n)))
   expect listed(trinkets.map(((name, grams)) => "{name}: {grams}\n").join("")) == trinkets
 }
 

@@ -43,11 +43,11 @@ test "ties, and weights that double so that every split is lopsided" {
   expect_good_mobile(List.filled_by(10, i => 1 << i))
 }
 
-// Any three of these can be added up. They may be equal, close together or far apart.
+// These may be equal, close together or far apart.
 fn three_of_any_scale(seed: u64) -> List<Int> {
   var rng = random.new(seed)
-  base = rng.between(1, 1 << rng.between(0, 60))
-  List.filled_by(3, _ => base * rng.between(0, 1) + rng.between(1, 1 << rng.between(0, 60)))
+  base = rng.between(1, 50_000 >> rng.between(0, 15))
+  List.filled_by(3, _ => base * rng.between(0, 1) + rng.between(1, 50_000 >> rng.between(0, 15)))
 }
 
 test "two or three trinkets are hung in a megabyte, whatever their weights and order" (seed: u64) {

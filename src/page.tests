@@ -10,3 +10,16 @@ test "every number below twice the table's size is written as it is" {
 }
 
 test "so is a number of any size" (bits: u64) { expect_numeral(Int(bits >> 1)) }
+
+test "so are the first and last numbers of each length" {
+  expect_numeral(10.pow(each(0..=18)) + each(-1, 0))
+}
+
+// It would take millions of trinkets to reach these through a plan.
+test "the percentage of an arm with a huge load" {
+  expect thousandths(Int.max_value() - 1, Int.max_value()) == 1000
+  scale = 1 << each(35, 36, 37, 58)
+  expect thousandths(9 * scale, 16 * scale) == 562
+  expect thousandths(9 * scale + 1, 16 * scale) == 563
+  expect thousandths(11 * scale, 16 * scale) == 688
+}

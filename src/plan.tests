@@ -36,8 +36,7 @@ test "one trinket has no arm" {
 }
 
 test "the fraction stays exact when the percentage can't" {
-  expect plan_of([("bead", 1), ("moon", Int.max_value() - 1)])
-    .contains("pivot at 9223372036854775806/9223372036854775807 (100.0%)")
+  expect plan_of([("bead", 1), ("anvil", 100_000)]).contains("pivot at 100000/100001 (100.0%)")
 }
 
 fn expect_plain_plan(weights: [Int], section_size: Int) {
@@ -47,14 +46,17 @@ fn expect_plain_plan(weights: [Int], section_size: Int) {
 }
 
 test "numbers and names of every length" {
-  grams = 10.pow(each(0..=18)) + each(-1, 0)
+  grams = 10.pow(each(0..=5)) + each(-1, 0)
   name = "x".repeat(each(1, 30, 31, 32, 33, 5000))
   trinkets: List<(Text, Int)> = [(name, max(grams, 1)), ("bead", 1), (name, 7)]
   expect plan_of(trinkets.map(trinket => (trinket.0[..], trinket.1))) == plain.plan(trinkets)
 }
 
+// The last three doublings are too heavy for one trinket, so they take two, four and eight.
 test "weights that double, so that the margin is wider than a block" {
-  expect_plain_plan(List.filled_by(20, i => 1 << i), each(1, 2, 256))
+  weights = List.filled_by(17, i => 1 << i) + List.filled(2 + 4 + 8, 1 << 16)
+  expect plan_of(weights.map(grams => ("bead", grams))).contains("│ ".repeat(18))
+  expect_plain_plan(weights, each(1, 2, 256))
 }
 
 test "a percentage that's exactly between two is rounded to the even one" {
@@ -105,5 +107,5 @@ test "so are two thousand that can't be split in half" {
 }
 
 test "so are three heavy trinkets whose heaviest isn't listed first" {
-  expect_little_memory([1_000_000_000, 2_000_000_000, 2_500_000_000])
+  expect_little_memory([40_000, 80_000, 100_000])
 }

@@ -39,9 +39,10 @@ test "it picks the plain version's subset, or finds that there's none" (
   expect_plain_subset(weights, min(Int(target) / 4, weights.sum()), place)
 }
 
-test "weights on both sides of what fits in a lane" {
-  heavy = handful.most_grams - each(8, 9, 10)
-  expect_plain_subset([2, heavy, 3, 1, 3], each(4, 5), each(Place.all))
+test "the heaviest trinkets fit in a lane" {
+  place = each(Place.all)
+  expect_plain_subset([2, 100_000, 3, 1, 3], each(4, 5), place)
+  expect_plain_subset(List.filled(handful.most_trinkets, 100_000), each(399_999, 400_000), place)
 }
 
 // These are too heavy for a short vector, and have too few totals for the first search to find one.

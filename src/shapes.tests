@@ -25,7 +25,11 @@ pub fn weights(shape: Shape, count: Size, seed: u16) -> List<Int> {
     :dozen_kinds => kinds[rng.below(12)]
     :two_kinds => kinds[rng.below(2)]
     :beads => rng.between(1, 5)
-    :beads_and_anvil => if i == odd_one { 1 << rng.between(3, 62) } else { rng.between(1, 5) }
+    :beads_and_anvil => if i == odd_one {
+      min(1 << rng.between(3, 17), 100_000)
+    } else {
+      rng.between(1, 5)
+    }
     :one_off_the_steps => if i == odd_one { 3 } else { 50 * rng.between(1, 20) }
     :nearly_equal => rng.between(995, 1000)
     :heavy => rng.between(1, 20_000)

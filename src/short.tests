@@ -42,7 +42,7 @@ test "it gives the plain version's answers" (group: Group, bit: Bit) {
 }
 
 test "shifts to the edge of a word, of eight words and of the shortest vector" {
-  weight = each(1, 63, 64, 65, 511, 512, 513, 1023, 1024, 1 << 60)
+  weight = each(1, 63, 64, 65, 511, 512, 513, 1023, 1024, 100_000)
   expect_plain_answers_at_each_length(
     [weight, 2, 61, 300, weight, 450],
     each(0, 63, 64, 512, 575, 1023),
