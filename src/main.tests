@@ -84,6 +84,35 @@ test "a line with one colon is a trinket, even if it looks like a time" with sce
   })
 }
 
+test "a trinket over 100000 g gets a message and no plan" with scenarios {
+  message = "a trinket can weigh at most 100000 g"
+  anvil = "cork: 9\nanvil: 100001\npine cone: 22\ngoat bell: 41\nglass bead: 3\ntin soldier: 17\n"
+    + "key: 30 shell: 24\n"
+  four = "a: 1000000000000\nb: 1000000000000\nc: 1000000000000\nd: 1000000000000\n"
+  with_tool(() => {
+    expect run_command("", input: anvil) == refusal(2, message)
+    expect run_command("", input: four) == refusal(1, message)
+    expect run_command("", input: "moon: 73420000000000000000000000 g") == refusal(1, message)
+  })
+}
+
+test "a trinket of 100000 g is hung, with or without leading zeros" with scenarios {
+  input = "anvil: {each("", "000")}100000 g\nship's bell: 25000\n"
+  expected = """
+    2 trinkets, 125000 g in all.
+    Each ┬ is an arm, with its left end listed first. Its pivot is measured from the
+    left end, and is followed by weight × distance for each side.
+
+    ┬ pivot at 4/5 (80.0%): 25000 g × 4 = 100000 g × 1
+    ├── ship's bell: 25000 g
+    └── anvil: 100000 g
+
+    """
+  with_tool(() => {
+    expect run_command("", input: input) == CommandResult { stdout: expected }
+  })
+}
+
 test "a missing file, a wrong command line and a call for help" with scenarios {
   with_tool(() => {
     expect run_command("x")

@@ -27,6 +27,10 @@ printf 'feather: 0\n' > drawer
 expect_exit 1 "$PROGRAM" drawer
 expect_text err 'line 1: a trinket has to weigh at least 1 g'
 
+printf '%s: 1000000000000\n' a b c d > drawer
+expect_exit 1 "$PROGRAM" drawer
+expect_text err 'line 1: a trinket can weigh at most 100000 g'
+
 expect_exit 2 "$PROGRAM" missing
 expect_text err 'no such file or folder'
 
