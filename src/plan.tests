@@ -106,6 +106,14 @@ test "so are two thousand that can't be split in half" {
   expect_little_memory(weights)
 }
 
+test "so are up to twelve trinkets of any scale, unless their drawer is refused" (seed: u64) {
+  var rng = random.new(seed)
+  scale = 10.pow(rng.between(0, 12))
+  weights = List.filled_by(rng.between(2, 12), _ => rng.between(1, scale))
+  _ = drawer.parse(weights.map(grams => "bead: {grams}\n").join("").into_bytes()) catch _ { return }
+  expect_little_memory(weights)
+}
+
 test "so are three heavy trinkets whose heaviest isn't listed first" {
   expect_little_memory([40_000, 80_000, 100_000])
 }

@@ -1,7 +1,11 @@
+// The weight of any number of trinkets.
 pub type Grams = Int where it >= 1
 
+// The weight of one. It's limited because a vector of totals takes a bit for each gram.
+pub type TrinketGrams = Int where 1 <= it <= 100_000
+
 // The name is kept by the drawer, so that a trinket is small and quick to move.
-pub data Trinket { name_at: Size, grams: Grams }
+pub data Trinket { name_at: Size, grams: TrinketGrams }
 
 pub fn weigh(group: [Trinket]) -> Int {
   proved require weight(group) <= Int.max_value()
