@@ -4,9 +4,7 @@
 - **Can a trinket weigh 0 g?** The spec says "whole grams". Opposite a weightless trinket, the pivot
   would have to be at the very end of the arm, so a weight of 0 is refused.
 - **Is a kilogram a limit?** It's read as the size of the spec's timing example, as is two thousand
-  trinkets. Heavier trinkets and larger drawers are accepted. But the spec's vector takes a bit for
-  each gram, so four trinkets of about 10^9 g take 240 MB, and four of 10^12 g run out of memory.
-  The alternative is a heaviest weight, above which a line is a mistake.
+  trinkets. Larger drawers are accepted, and so are trinkets of up to 100000 g.
 - **Does every arm need a whole bit vector?** The spec has the vector find "every total a group can
   make". It's read as the way to search, so shifts that can't change the answer are left out. A large
   group stops once the vectors of a part of it show that half can be made, and a group of two or
@@ -22,6 +20,7 @@
    one that isn't blank has exactly one colon, and becomes exactly one trinket.
 6. Two thousand trinkets of up to a kilogram take a second or two at most, without a copy of the bit
    vector for each trinket.
+7. Every trinket in a plan weighs from 1 to 100000 g, however its line was spaced or spelled.
 
 ## Other rules
 - The lighter side of an arm hangs on the left. Of equally even splits, the one that's used is the one
@@ -31,6 +30,5 @@
 - A line with more than one colon is reported as that whatever else is wrong with it, unless it isn't
   UTF-8.
 - A line or a name is blank if it has nothing but spaces, including no-break and zero-width ones.
-- Only a drawer's first mistake is reported. An empty drawer is a mistake, and so is a total over
-  2^63 - 1 g.
+- Only a drawer's first mistake is reported. An empty drawer is a mistake.
 - One trinket hangs by itself, with no arm.

@@ -41,6 +41,9 @@ A name can't have a colon, so a line with more than one is a mistake, whether it
 `key: 30, shell: 24` or `clock, stuck at 10:15: 40`. Only the plain `:` counts. Spaces around it are
 optional, so `clock at 10:15` is `clock at 10`, weighing 15 g.
 
+A trinket weighs from 1 to 100000 g, both included, and any other weight is a mistake. Leading zeros
+are harmless. There's no limit on the number of trinkets.
+
 The exit code is 1 for a mistake in the drawer, 2 for a wrong command line or a file that can't be
 read, 101 if the plan couldn't be written, and 102 if memory ran out. The plan is printed as it's
 designed, so after 101 or 102 a part of it may have been printed. If its reader goes away, as after
@@ -68,13 +71,15 @@ of 5 g, or are of a dozen kinds.
 | 50,000 | 7 to 9 ms, or 14 to 21 ms on one core | under 6 MB |
 
 A group that can't be split in half needs a whole vector. That takes up to a bit for each gram in the
-group, and time that grows with its weight times the number of different weights.
+group, and time that grows with its weight times the number of different weights. So a large enough
+drawer can still run out of memory: one bead among 50,000 trinkets of 100000 g takes about 600 MB.
 
 ## What's proved
 These hold for every drawer that's accepted, of any size. They're about the arms and trinkets that
 are handed to src/page.stet to be written, and stop short of the text.
 - **Every trinket hangs exactly once,** and nothing else does. The plan's sections cover the drawer
   once, and a section can't be finished until each of its trinkets has been drawn.
+- **Every trinket weighs from 1 to 100000 g.** Its type can hold no other weight.
 - **Every arm balances exactly.** The weight given for an end is that of the trinkets that really
   hang from it, and weight times distance is the same on both sides. That relies on the divisor that
   reduces the fraction, which is checked on every call. So is that the pivot is between the ends.
@@ -83,8 +88,7 @@ are handed to src/page.stet to be written, and stop short of the text.
 - **A bit of a vector, long or short, is set just when a subset makes that total,** for all the
   totals that the search asks about. The trinkets that make a total are always found.
 - **Designing an arm always ends,** with no overflow, bad index or other panic, apart from those
-  checks on the pivot. It can still run out of memory, as it does on four trinkets of a million
-  tonnes each. The proof also leaves out running out of stack.
+  checks on the pivot. The proof leaves out running out of memory or stack.
 - **A pivot's percentage is worked out to the nearest tenth.**
 
 A drawer that's accepted is also proved to have at least one trinket, and a total that's the sum of
@@ -108,5 +112,5 @@ and src/proofs/ has other lemmas. None of those is compiled.
   plan is exactly the one that the plain version in src/plain.tests gives, on twelve shapes of drawer
   and however it's cut into sections.
 - That two thousand trinkets take under two seconds, and under a megabyte to design and draw, even if
-  they can't be split in half, and that two or three take under a megabyte whatever they weigh. The
+  they can't be split in half, and that up to twelve take under a megabyte whatever they weigh. The
   table's figures were measured by hand.

@@ -5,7 +5,7 @@
 // can't have a colon, or `key: 30, shell: 24` would be read as one trinket.
 import unicode
 import ./quick_line
-import ./trinket { Grams, Trinket }
+import ./trinket { TrinketGrams, Trinket }
 
 pub table Problem | message: Str {
   not_utf8        | "the line isn't UTF-8"
@@ -15,7 +15,7 @@ pub table Problem | message: Str {
   unprintable     | "the name has a tab or another control character"
   not_whole_grams | "the weight has to be in whole grams, as in `30` or `30 g`"
   weightless      | "a trinket has to weigh at least 1 g, or nothing could balance it"
-  too_heavy       | "the drawer's weight is too large to add up"
+  too_heavy       | "a trinket can weigh at most 100000 g"
 }
 
 pub type Mistake = no_trinkets | in_line(number: Int, Problem)
@@ -32,7 +32,7 @@ pub fn Mistake.message(self) -> Text {
 pub data Drawer { names: List<u8>, trinkets: List<Trinket>, grams: Int }
 
 // Where a trinket's name is in its line, and what it weighs.
-data Entry { name_start: Size, name_end: Size, grams: Grams }
+data Entry { name_start: Size, name_end: Size, grams: TrinketGrams }
 
 const byte_order_mark = "\u{feff}"
 
@@ -68,7 +68,7 @@ pub simd fn parse(take contents: List<u8>) -> Drawer {
       parse_line(line) catch problem { fail Mistake.in_line(line_number, problem) }
     }
 
-    total = total.checked_add(entry.grams) else fail Mistake.in_line(line_number, :too_heavy)
+    total += entry.grams
     trinkets.push(Trinket { name_at: at + entry.name_start, grams: entry.grams })
     text[at + entry.name_end] = '\n'
   }
@@ -108,14 +108,15 @@ fn parse_line(line: [u8]) -> Entry {
   Entry { name_start: indent.size, name_end: indent.size + name.size, grams: parse_grams(after) }
 }
 
-fn parse_grams(text: Str) -> Grams {
+fn parse_grams(text: Str) -> TrinketGrams {
   digits = unicode.trim(unicode.trim(text).trim_suffix("g"))
   if digits.is_empty() or not digits.bytes.all(byte => byte.is_digit()) {
     fail Problem.not_whole_grams
   }
 
   number = digits.parse_digits(10) else fail Problem.too_heavy
-  Grams.of(number) else fail Problem.weightless
+  if number == 0 { fail Problem.weightless }
+  TrinketGrams.of(number) else fail Problem.too_heavy
 }
 
 proof fn one_colon(line: [u8], colon: Int) {

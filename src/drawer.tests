@@ -56,10 +56,27 @@ test "a mistake is reported with its line, counting blank ones" {
   expect parse([0xff, ':', '4']) fails :in_line(1, :not_utf8)
 }
 
-test "the total has to fit in an Int" {
-  expect listed("a: 9223372036854775806\nb: 1").size == 2
-  expect parse("a: 9223372036854775807\nb: 1") fails :in_line(2, :too_heavy)
-  expect parse("a: 9223372036854775808") fails :in_line(1, :too_heavy)
+// Some of these are read the quick way, which takes the spaces at the end.
+fn each_spelling(digits: Str) -> Text {
+  start = each("anvil: ", "anvil:", " enclume dorée :\u{a0}")
+  zeros = "0".repeat(each(0, 2, 3, 100))
+  "{start}{zeros}{digits}{each("", "g", " g\r")}\n{" ".repeat(each(0, 80))}"
+}
+
+test "a trinket may weigh from 1 to 100000 g, however that's written" {
+  grams = each(1, 99_999, 100_000)
+  expect listed(each_spelling("{grams}")).map(trinket => trinket.1) == [grams]
+}
+
+test "a lighter one is refused" {
+  expect listed(each_spelling("0")) fails :in_line(1, :weightless)
+}
+
+// The last would be 30 if it wrapped around in 64 bits.
+test "so is a heavier one, however many digits it has" {
+  digits =
+    each("100001", "99999999", "9223372036854775807", "9223372036854775808", "18446744073709551646")
+  expect listed(each_spelling(digits)) fails :in_line(1, :too_heavy)
 }
 
 test "an empty drawer is refused" { expect parse(each("", "\n \n")) fails :no_trinkets }
@@ -113,11 +130,10 @@ fn reading(contents: [u8]) -> Reading {
 
 // The plain version treats every line alike, and copies each name.
 fn plain_reading(contents: [u8]) -> Reading {
-  var trinkets = List<(Text, Int)>(), total = 0
+  var trinkets = List<(Text, Int)>()
   for index, line in (contents.strip_prefix("\u{feff}") else contents).split('\n').list() {
     if looks_empty(line) { continue }
     trinket = plain_trinket(line) catch problem { return :refused(:in_line(index + 1, problem)) }
-    total = total.checked_add(trinket.1) else return :refused(:in_line(index + 1, :too_heavy))
     trinkets.push(trinket)
   }
 
@@ -142,7 +158,8 @@ fn plain_grams(text: Str) -> Int {
 
   var grams = 0
   for c in chars {
-    grams = Int.of(i128(grams) * 10 + (Int(c) - 0x30)) else fail Problem.too_heavy
+    grams = grams * 10 + (Int(c) - 0x30)
+    if grams > 100_000 { fail Problem.too_heavy }
   }
 
   if grams == 0 { fail Problem.weightless }

@@ -4,7 +4,7 @@
 // other spaces around its parts. Any other line, and so any mistake, is left to drawer.stet.
 import masks
 import ./bits
-import ./trinket { Grams }
+import ./trinket { TrinketGrams }
 
 // A line and its newline have to fit in this many bytes.
 const longest = 64
@@ -15,7 +15,7 @@ const most_digits = 8
 const window_size = longest + most_digits
 
 // The name starts the line. `size` doesn't count the newline.
-pub data QuickLine { size: Size, name_size: Size, grams: Grams }
+pub data QuickLine { size: Size, name_size: Size, grams: TrinketGrams }
 
 // Reads the line that `text` starts with.
 pub inline fn parse(text: [u8]) -> QuickLine? {
@@ -57,7 +57,7 @@ pub inline fn parse(text: [u8]) -> QuickLine? {
   number = try parse_digits(window.load_le64(start), end - start)
   proof loaded_word_has_bytes(window, start)
   proof same_number(window.load_le64(start), text[start..end])
-  line = QuickLine { size, name_size: colon, grams: try Grams.of(number) }
+  line = QuickLine { size, name_size: colon, grams: try TrinketGrams.of(number) }
   prove has_weight_at(text, line, start, end)
   line
 }

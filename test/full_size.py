@@ -93,3 +93,7 @@ check("50,000 of a dozen kinds", "c3f90fdd02ef", [rng.choice(kinds) for _ in ran
 # few of the weights are equal.
 thirds = [3 * rng.randint(1, 333) for _ in range(1998)]
 check("many weights and no even split", "f43ecb6da7d2", thirds + [1, 3 if sum(thirds) % 2 == 0 else 6])
+
+# These have fewer trinkets, since this script's own search is slow on such weights.
+check("up to the heaviest weight", "a98eb7117761", [rng.randint(1, 100_000) for _ in range(299)] + [100_000])
+check("the heaviest weight and no even split", "232a808df2af", [100_000] * 199 + [1])
