@@ -1,14 +1,7 @@
 # Notes
 
 ## Open questions
-- **Can a trinket weigh 0 g?** The spec says "whole grams". Opposite a weightless trinket, the pivot
-  would have to be at the very end of the arm, so a weight of 0 is refused.
-- **Is a kilogram a limit?** It's read as the size of the spec's timing example, as is two thousand
-  trinkets. Larger drawers are accepted, and so are trinkets of up to 100000 g.
-- **Does every arm need a whole bit vector?** The spec has the vector find "every total a group can
-  make". It's read as the way to search, so shifts that can't change the answer are left out. A large
-  group stops once the vectors of a part of it show that half can be made, and a group of two or
-  three, whose heaviest trinket always hangs alone, needs none.
+None.
 
 ## Rules that must always hold
 1. Every trinket in my drawer hangs exactly once, and nothing else does.
@@ -23,6 +16,10 @@
 7. Every trinket in a plan weighs from 1 to 100000 g, however its line was spaced or spelled.
 
 ## Other rules
+- A trinket of 0 g is refused, since the pivot opposite it would be at the very end of the arm.
+- A kilogram and two thousand trinkets are the size at which the time is promised. They aren't
+  limits, and the number of trinkets has none.
+- An arm needn't have a whole bit vector. Shifts that can't change the answer may be left out.
 - The lighter side of an arm hangs on the left. Of equally even splits, the one that's used is the one
   that src/plain.tests picks, so the same drawer always gets the same plan, on any number of cores.
 - Two lines with the same name are two trinkets.
