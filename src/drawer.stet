@@ -49,7 +49,7 @@ pub simd fn parse(take contents: List<u8>) -> Drawer {
   trinkets.reserve_exact(text.count(byte => byte == '\n') + 1)
   var next = if text.starts_with(byte_order_mark) { byte_order_mark.size } else { 0 }
   while next < text.size {
-    invariant text.size == (old contents).size
+    // What's still to be read is as it was written, and each colon before it has its trinket.
     invariant every i in next..text.size { text[i] == (old contents)[i] }
     invariant trinkets.size == colon_count((old contents)[..min(next, text.size)])
 
@@ -122,17 +122,13 @@ fn parse_grams(text: Str) -> TrinketGrams {
 proof fn one_colon(line: [u8], colon: Int) {
   require 0 <= colon < line.size, every i, byte in line { (byte == ':') == (i == colon) }
   claim colon_count(line) == 1
-
-  prove line == line[..colon] + [':'] + line[colon + 1..]
-  prove colon_count(line[..colon]) == 0 and colon_count(line[colon + 1..]) == 0
 }
 
+// Reading the line at `at`, and any newline after it, passes just that line's colons.
 proof fn colons_through_line(text: [u8], at: Int, line: [u8]) {
   spec end = at + line.size
 
   require 0 <= at, end <= text.size, text[at..end] == line, end == text.size or text[end] == '\n'
 
   claim colon_count(text[..min(end + 1, text.size)]) == colon_count(text[..at]) + colon_count(line)
-
-  prove text[..end] == text[..at] + line
 }

@@ -58,6 +58,8 @@ pub simd fn gather(edit group: [Trinket], target: Int, place: Place) -> Int? {
   for i, trinket in group {
     invariant before[..i] == group[..i]
     invariant every j in 0..i { weights[Int(slots[j])] == group[j].grams }
+
+    // A slot that has no trinket weighs nothing.
     invariant every slot in 0..8 { weights[slot] == 0 or has(Int(used), slot) }
 
     weights[Int(slots[i])] = Weight(trinket.grams)
@@ -115,6 +117,8 @@ inline fn put_first(
   var placed_first = 0
   for i in 0..group.size {
     invariant placed_first == slots[..i].count(slot => has(first, Int(slot)))
+
+    // Neither side outgrows its part of the group.
     invariant placed_first <= cut and cut + i - placed_first <= group.size
     invariant is_permutation(
       group[..placed_first] + group[cut..cut + i - placed_first],
