@@ -1,11 +1,11 @@
-// Reads a drawer, which has a line such as `brass key: 30` for each trinket.
+// Reads a drawer, which has a line such as `brass key: 30` or `cork: 9 g, 40 mm` for each trinket.
 //
-// The weight comes last so that all of it is checked. If it came first, `2 kg anvil` would be read
+// The numbers come last so that they're checked in full. Otherwise `2 kg anvil` would be read
 // as 2 g. There are no comments, since `#2 pencil: 5` mustn't be left out of the mobile. A name
 // can't have a colon, or `key: 30, shell: 24` would be read as one trinket.
 import unicode
 import ./quick_line
-import ./trinket { TrinketGrams, Trinket }
+import ./trinket { TrinketGrams, Trinket, Width }
 
 pub table Problem | message: Str {
   not_utf8        | "the line isn't UTF-8"
@@ -16,6 +16,8 @@ pub table Problem | message: Str {
   not_whole_grams | "the weight has to be in whole grams, as in `30` or `30 g`"
   weightless      | "a trinket has to weigh at least 1 g, or nothing could balance it"
   too_heavy       | "a trinket can weigh at most 100000 g"
+  not_whole_mm    | "the width after the comma has to be in whole millimetres, as in `cork: 9 g, 40 mm`"
+  width_range     | "a trinket's width has to be from 1 to 10000 mm"
 }
 
 pub type Mistake = no_trinkets | in_line(number: Int, Problem)
@@ -105,18 +107,41 @@ fn parse_line(line: [u8]) -> Entry {
     if c.is_unsafe_to_print() { fail Problem.unprintable }
   }
 
-  Entry { name_start: indent.size, name_end: indent.size + name.size, grams: parse_grams(after) }
+  (grams, _) = parse_measures(after)
+  Entry { name_start: indent.size, name_end: indent.size + name.size, grams }
+}
+
+fn parse_measures(text: Str) -> (TrinketGrams, Width?) {
+  (weight, some(width)) = text.cut(',') else return (parse_grams(text), none)
+
+  // `1,250 mm` mustn't be read as 1 g and 250 mm.
+  if weight.bytes.last() is some('0'..='9') and width.bytes.first() is some('0'..='9') {
+    fail Problem.not_whole_grams
+  }
+
+  (parse_grams(weight), parse_width(width))
 }
 
 fn parse_grams(text: Str) -> TrinketGrams {
   digits = unicode.trim(unicode.trim(text).trim_suffix("g"))
-  if digits.is_empty() or not digits.bytes.all(byte => byte.is_digit()) {
-    fail Problem.not_whole_grams
-  }
+  if not is_whole_number(digits) { fail Problem.not_whole_grams }
 
   number = digits.parse_digits(10) else fail Problem.too_heavy
   if number == 0 { fail Problem.weightless }
   TrinketGrams.of(number) else fail Problem.too_heavy
+}
+
+fn parse_width(text: Str) -> Width {
+  before_unit = unicode.trim(text).strip_suffix("mm") else fail Problem.not_whole_mm
+  digits = unicode.trim(before_unit)
+  if not is_whole_number(digits) { fail Problem.not_whole_mm }
+
+  number = digits.parse_digits(10) else fail Problem.width_range
+  Width.of(number) else fail Problem.width_range
+}
+
+fn is_whole_number(text: Str) -> Bool {
+  not text.is_empty() and text.bytes.all(byte => byte.is_digit())
 }
 
 proof fn one_colon(line: [u8], colon: Int) {

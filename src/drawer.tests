@@ -79,6 +79,50 @@ test "so is a heavier one, however many digits it has" {
   expect listed(each_spelling(digits)) fails :in_line(1, :too_heavy)
 }
 
+test "a line may end with a width" {
+  end = each(" g, 40 mm", "g,40mm", ", 40mm", " ,40 mm", " g ,\t0040\u{a0}mm \r")
+  expect listed("brass key: 30{end}\n{" ".repeat(each(0, 80))}") == [key]
+}
+
+test "a width that isn't whole millimetres is refused" {
+  width = each(
+    "",
+    "mm",
+    "40",
+    "4 cm",
+    "4 m",
+    "4 mmm",
+    "4 MM",
+    "4 m m",
+    "4.5 mm",
+    "+4 mm",
+    "-4 mm",
+    "4 0 mm",
+    "1,250 mm",
+    "4 mm,",
+    "4 mm, 5 mm",
+    "250 g",
+  )
+  expect listed("cork: 9 g, {width}") fails :in_line(1, :not_whole_mm)
+}
+
+// The last would be 30 if it wrapped around in 64 bits.
+test "so is one that isn't from 1 to 10000 mm" {
+  digits = each("0", "000", "10001", "65566", "18446744073709551646")
+  expect listed("cork: 9 g, {digits} mm") fails :in_line(1, :width_range)
+}
+
+test "a comma between digits, or none before a width, is a mistake in the weight" {
+  measures = each("1,250 mm", "1,250 g, 40 mm", "0,5 mm", "9 g 40 mm", "40 mm", ", 40 mm")
+  expect listed("anvil: {measures}") fails :in_line(1, :not_whole_grams)
+}
+
+test "a weight keeps its limits when a width follows, and is checked first" {
+  width = each("40 mm", "0 mm", "wide")
+  expect listed("feather: 0, {width}") fails :in_line(1, :weightless)
+  expect listed("anvil: 100001 g, {width}") fails :in_line(1, :too_heavy)
+}
+
 test "an empty drawer is refused" { expect parse(each("", "\n \n")) fails :no_trinkets }
 
 type AllowedWeight = Int where 1 <= it <= 100_000
@@ -147,7 +191,30 @@ fn plain_trinket(line: [u8]) -> (Text, Int) {
   name = unicode.trim(before)
   if looks_empty(name) { fail Problem.no_name }
   if name.char_list().any(c => c.is_unsafe_to_print()) { fail Problem.unprintable }
-  (name, plain_grams(after))
+  comma = after.find(',') else return (name, plain_grams(after))
+  if 0 < comma < after.size - 1 and after[comma - 1].is_digit() and after[comma + 1].is_digit() {
+    fail Problem.not_whole_grams
+  }
+
+  grams = plain_grams(after[..comma])
+  _ = plain_width(after[comma + 1..])
+  (name, grams)
+}
+
+fn plain_width(text: Str) -> Int {
+  var chars = unicode.trim(text).char_list()
+  if chars.pop() != 'm' or chars.pop() != 'm' { fail Problem.not_whole_mm }
+  while chars.last() is some(c) and c.is_space() { _ = chars.pop() }
+  if chars.is_empty() or chars.any(c => c is not '0'..='9') { fail Problem.not_whole_mm }
+
+  var width = 0
+  for c in chars {
+    width = width * 10 + (Int(c) - 0x30)
+    if width > 10_000 { fail Problem.width_range }
+  }
+
+  if width == 0 { fail Problem.width_range }
+  width
 }
 
 fn plain_grams(text: Str) -> Int {
@@ -179,12 +246,22 @@ test "ordinary lines are read the quick way" {
 }
 
 test "a line with any one byte changed is read as the plain version reads it" {
-  var line = copy each("a b: 30 g\r", "a:b:7").bytes
+  var line = copy each("a b: 30 g\r", "a:b:7", "a:3g,40mm", "a:3, 4 mm").bytes
   position = each(0..10)
   for byte in 0..256 {
     line[position % line.size] = u8(byte)
     expect_plain_reading(line)
   }
+}
+
+test "so is any line with a width" (_seed: u16) {
+  weight = sim.one_of(["", "0", "7", "0030", "7g", "7 g", "100001", "1,250"])
+  comma = sim.one_of([",", ", ", ", ", " ,", " , ", ",\u{a0}", ",,", " "])
+  width = sim.one_of(["", "0", "040", "10000", "10001", "4 0", "{Sim.below(2000)}"])
+  end = sim.one_of(["mm", " mm", " mm\r", "  mm ", "", "m", " g", "mm g"])
+  line = "key: {weight}{comma}{width}{end}"
+  trace(line)
+  expect_plain_reading(line)
 }
 
 test "so are lines and numbers of every length" {

@@ -113,6 +113,15 @@ test "a trinket of 100000 g is hung, with or without leading zeros" with scenari
   })
 }
 
+test "widths don't change the plain plan, but a wrong one is a mistake" with scenarios {
+  with_tool(() => {
+    expect run_command("", input: "cork: 9 g, 10000 mm\npine cone: 22\n")
+      == CommandResult { stdout: plain.plan([("cork", 9), ("pine cone", 22)]) }
+    expect run_command("", input: "cork: 9 g, 10001 mm\npine cone: 22\n")
+      == refusal(1, "a trinket's width has to be from 1 to 10000 mm")
+  })
+}
+
 test "a missing file, a wrong command line and a call for help" with scenarios {
   with_tool(() => {
     expect run_command("x")

@@ -4,6 +4,9 @@ pub type Grams = Int where it >= 1
 // The weight of one. It's limited because a vector of totals takes a bit for each gram.
 pub type TrinketGrams = Int where 1 <= it <= 100_000
 
+// How wide one is, in millimetres.
+pub type Width = Int where 1 <= it <= 10_000
+
 // The name is kept by the drawer, so that a trinket is small and quick to move.
 pub data Trinket { name_at: Size, grams: TrinketGrams }
 
