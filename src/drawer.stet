@@ -18,6 +18,7 @@ pub table Problem | message: Str {
   too_heavy       | "a trinket can weigh at most 100000 g"
   not_whole_mm    | "the width after the comma has to be in whole millimetres, as in `cork: 9 g, 40 mm`"
   width_range     | "a trinket's width has to be from 1 to 10000 mm"
+  no_width        | "the trinket has no width; end its line with one, as in `cork: 9 g, 40 mm`, or use --width"
 }
 
 pub type Mistake = no_trinkets | in_line(number: Int, Problem)
@@ -31,14 +32,25 @@ pub fn Mistake.message(self) -> Text {
 
 // `names` is the text that was read, with a newline put after each name, which no name can contain.
 // `grams` is the weight of it all.
-pub data Drawer { names: List<u8>, trinkets: List<Trinket>, grams: Int }
+pub data Drawer { names: List<u8>, widths: Widths, trinkets: List<Trinket>, grams: Int }
 
-// Where a trinket's name is in its line, and what it weighs.
-data Entry { name_start: Size, name_end: Size, grams: TrinketGrams }
+// Each trinket's width, by its `name_at`.
+pub type Widths = Map<Size, Width>
+
+// Widths are always checked, but only kept if they're needed. Then a line that gives none gets the
+// fallback, and without one it's a mistake.
+pub type WidthUse = unused | needed(fallback: Width?)
+
+pub spec fn all_have_widths(group: [Trinket], widths: Widths) -> Bool {
+  every trinket in group { widths.has(trinket.name_at) }
+}
+
+// Where a trinket's name is in its line, and the numbers after it.
+data Entry { name_start: Size, name_end: Size, grams: TrinketGrams, width: Width? }
 
 const byte_order_mark = "\u{feff}"
 
-pub simd fn parse(take contents: List<u8>) -> Drawer {
+pub simd fn parse(take contents: List<u8>, width_use: WidthUse = :unused) -> Drawer {
   // There's something to hang, and its weight can be added up.
   claim if succeeds {
     result.trinkets.size > 0 and result.trinkets.sum(trinket => trinket.grams) == result.grams
@@ -47,13 +59,16 @@ pub simd fn parse(take contents: List<u8>) -> Drawer {
   // No trinket goes missing: there's one for each colon that was written.
   claim if succeeds { result.trinkets.size == colon_count(old contents) }
 
-  var text = contents, trinkets = List<Trinket>(), total = 0, line_number = 0
+  claim if succeeds and width_use is :needed(_) { all_have_widths(result.trinkets, result.widths) }
+
+  var text = contents, trinkets = List<Trinket>(), widths = Widths(), total = 0, line_number = 0
   trinkets.reserve_exact(text.count(byte => byte == '\n') + 1)
   var next = if text.starts_with(byte_order_mark) { byte_order_mark.size } else { 0 }
   while next < text.size {
     // What's still to be read is as it was written, and each colon before it has its trinket.
     invariant every i in next..text.size { text[i] == (old contents)[i] }
     invariant trinkets.size == colon_count((old contents)[..min(next, text.size)])
+    invariant if width_use is :needed(_) { all_have_widths(trinkets, widths) }
 
     at = next
     line_number += 1
@@ -61,7 +76,7 @@ pub simd fn parse(take contents: List<u8>) -> Drawer {
       next += line.size + 1
       proof one_colon(text[at..at + line.size], line.name_size)
       proof colons_through_line(old contents, at, text[at..at + line.size])
-      Entry { name_start: 0, name_end: line.name_size, grams: line.grams }
+      Entry { name_start: 0, name_end: line.name_size, grams: line.grams, width: none }
     } else {
       line = text[at..].cut('\n').0
       next += line.size + 1
@@ -70,13 +85,18 @@ pub simd fn parse(take contents: List<u8>) -> Drawer {
       parse_line(line) catch problem { fail Mistake.in_line(line_number, problem) }
     }
 
+    name_at = at + entry.name_start
+    if width_use is :needed(fallback) {
+      widths[name_at] = entry.width else fallback else fail Mistake.in_line(line_number, :no_width)
+    }
+
     total += entry.grams
-    trinkets.push(Trinket { name_at: at + entry.name_start, grams: entry.grams })
+    trinkets.push(Trinket { name_at, grams: entry.grams })
     text[at + entry.name_end] = '\n'
   }
 
   if trinkets.is_empty() { fail Mistake.no_trinkets }
-  Drawer { names: text, trinkets, grams: total }
+  Drawer { names: text, widths, trinkets, grams: total }
 }
 
 spec fn colon_count(text: [u8]) -> Int { text.count(byte => byte == ':') }
@@ -107,8 +127,8 @@ fn parse_line(line: [u8]) -> Entry {
     if c.is_unsafe_to_print() { fail Problem.unprintable }
   }
 
-  (grams, _) = parse_measures(after)
-  Entry { name_start: indent.size, name_end: indent.size + name.size, grams }
+  (grams, width) = parse_measures(after)
+  Entry { name_start: indent.size, name_end: indent.size + name.size, grams, width }
 }
 
 fn parse_measures(text: Str) -> (TrinketGrams, Width?) {

@@ -10,6 +10,11 @@ fn listed(contents: [u8]) -> List<(Text, Int)> {
   )
 }
 
+fn listed_widths(contents: [u8], fallback: Width? = none) -> List<Int> {
+  drawer = parse(contents, :needed(fallback))
+  drawer.trinkets.map(trinket => Int(drawer.widths.get(trinket.name_at) else panic("no width")))
+}
+
 // True if there's nothing but spaces, which may have no width.
 fn looks_empty(bytes: [u8]) -> Bool {
   bytes.utf8_lossy()
@@ -81,7 +86,21 @@ test "so is a heavier one, however many digits it has" {
 
 test "a line may end with a width" {
   end = each(" g, 40 mm", "g,40mm", ", 40mm", " ,40 mm", " g ,\t0040\u{a0}mm \r")
-  expect listed("brass key: 30{end}\n{" ".repeat(each(0, 80))}") == [key]
+  contents = "brass key: 30{end}\n{" ".repeat(each(0, 80))}"
+  expect listed(contents) == [key]
+  expect listed_widths(contents) == [40]
+}
+
+test "each trinket keeps its own width, and the fallback is for those with none" {
+  contents = "bead: 3, 1 mm\nbead: 3\n\n  bead: 3, 10000 mm\n bead: 3\n{" ".repeat(each(0, 80))}"
+  expect listed_widths(contents, 50) == [1, 50, 10_000, 50]
+}
+
+test "with no fallback, a missing width is reported in its turn" {
+  padding = " ".repeat(each(0, 80))
+  expect listed_widths("a: 9, 4 mm\n\nb: 22\nc: 0, 9 mm\n{padding}") fails :in_line(3, :no_width)
+  expect listed_widths("a: 9, 4 mm\n\nc: 0, 9 mm\nb: 22\n{padding}") fails :in_line(3, :weightless)
+  expect listed_widths("c: 0\n{padding}") fails :in_line(1, :weightless)
 }
 
 test "a width that isn't whole millimetres is refused" {
@@ -262,6 +281,9 @@ test "so is any line with a width" (_seed: u16) {
   line = "key: {weight}{comma}{width}{end}"
   trace(line)
   expect_plain_reading(line)
+  if reading(line) is :accepted(_) and line.cut(',').1 is some(written) {
+    expect listed_widths(line) == [plain_width(written)]
+  }
 }
 
 test "so are lines and numbers of every length" {

@@ -26,7 +26,7 @@ const threads_from = 3000
 fn print_plan(take parsed: drawer.Drawer) {
   proved require parsed.trinkets.size > 0, parsed.grams == weight(parsed.trinkets)
 
-  drawer.Drawer { names, trinkets, grams } = take parsed
+  drawer.Drawer { names, trinkets, grams, .. } = take parsed
   use_threads = trinkets.size >= threads_from
   var plan = Plan(trinkets, grams)
   if use_threads {

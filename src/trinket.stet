@@ -7,7 +7,7 @@ pub type TrinketGrams = Int where 1 <= it <= 100_000
 // How wide one is, in millimetres.
 pub type Width = Int where 1 <= it <= 10_000
 
-// The name is kept by the drawer, so that a trinket is small and quick to move.
+// The name and width are kept by the drawer, so that a trinket is small and quick to move.
 pub data Trinket { name_at: Size, grams: TrinketGrams }
 
 pub fn weigh(group: [Trinket]) -> Int {
