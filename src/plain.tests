@@ -96,3 +96,15 @@ fn branch(trinkets: [(Text, Int)], margin: Str) -> Text {
     + "{margin}├─{branch(left, "{margin}│ ")}"
     + "{margin}└─{branch(right, "{margin}  ")}"
 }
+
+// Tries each length in turn, from `clear`, until the pivot is 5 mm from both ends. The loads are in
+// milligrams.
+pub fn least_length(clear: Int, left: Int, right: Int, grams_per_metre: Int) -> Int? {
+  for length in clear..=100_000 {
+    rod = grams_per_metre * length
+    (twice_moment, twice_weight) = (2 * right * length + rod * length, 2 * (left + rod + right))
+    if 5 * twice_weight <= twice_moment <= (length - 5) * twice_weight { return length }
+  }
+
+  none
+}

@@ -1,0 +1,149 @@
+// Fits a real rod to two loads: how long to cut it, and where to tie it.
+//
+// Lengths are in millimetres and weights in milligrams. A gram per metre is a milligram per
+// millimetre, so every weight is a whole number.
+part proofs/rod
+
+import ./trinket { TrinketGrams, Width }
+
+pub const longest = 100_000
+
+// The least distance from a pivot to an end.
+const knot_room = 5
+
+pub type Gap = Int where 0 <= it <= 1000
+pub type GramsPerMetre = Int where 0 <= it <= 1000
+pub type Length = Int where 1 <= it <= longest
+pub type Positive = Int where it >= 1
+
+pub data Settings { gap: Gap, grams_per_metre: GramsPerMetre }
+
+// All that hangs from one thread. However it turns, it stays within `reach` of that thread.
+pub data Load { milligrams: Positive, reach: Positive }
+
+// An exact share of a rod's length, from its left end.
+pub data Pivot { numerator: Int, denominator: Int } where 0 < numerator < denominator
+
+// `loaded` is the rod together with both its loads.
+pub data Rod { length: Length, pivot: Pivot, loaded: Load }
+
+pub fn Load.of_trinket(grams: TrinketGrams, width: Width) -> Load {
+  claim result.milligrams == 1000 * grams and width <= 2 * result.reach <= width + 1
+
+  Load { milligrams: 1000 * grams, reach: width.ceil_div(2) }
+}
+
+// The rules for a rod, in terms of the loads at its ends.
+pub spec fn is_right_for(rod: Rod, left: Load, right: Load, settings: Settings) -> Bool {
+  Rod { length, pivot, loaded } = rod
+  to_left = (length * pivot.numerator).ceil_div(pivot.denominator)
+  to_right = (length * (pivot.denominator - pivot.numerator)).ceil_div(pivot.denominator)
+  balances(length, pivot, left, right, settings)
+    and is_clear_of_ends(length, pivot)
+    and length >= left.reach + settings.gap + right.reach
+    and loaded.milligrams == left.milligrams + settings.grams_per_metre * length + right.milligrams
+    and loaded.reach == max(to_left + left.reach, to_right + right.reach)
+}
+
+// The distances are in equal parts of the rod, whose middle is half their difference from the
+// pivot.
+spec fn balances(length: Int, pivot: Pivot, left: Load, right: Load, settings: Settings) -> Bool {
+  own_weight = settings.grams_per_metre * length
+  (to_left, to_right) = (pivot.numerator, pivot.denominator - pivot.numerator)
+  2 * left.milligrams * to_left
+    == 2 * right.milligrams * to_right + own_weight * (to_right - to_left)
+}
+
+spec fn is_clear_of_ends(length: Int, pivot: Pivot) -> Bool {
+  length * pivot.numerator >= 5 * pivot.denominator
+    and length * (pivot.denominator - pivot.numerator) >= 5 * pivot.denominator
+}
+
+// Returns the shortest rod that keeps the rules, or none if it would be over `longest`.
+pub fn fit(left: Load, right: Load, settings: Settings) -> Rod? {
+  claim if result is some(rod) { is_right_for(rod, left, right, settings) }
+  claim every other: Rod {
+    if is_right_for(other, left, right, settings) {
+      result is some(rod) and rod.length <= other.length
+    }
+  }
+
+  prove every other: Rod {
+    if is_right_for(other, left, right, settings) {
+      leaves_room(other.length, left, right, settings)
+    }
+  } by {
+    room_at_balance(other.length, other.pivot, left, right, settings)
+  }
+
+  length = try least_length(left, right, settings)
+  pivot = in_lowest_terms(balance_point(length, left, right, settings))
+  proof room_at_balance(length, pivot, left, right, settings)
+  reach = max(
+    pivot.distance(length, :ceiling) + left.reach,
+    length - pivot.distance(length, :floor) + right.reach,
+  )
+
+  milligrams = left.milligrams + settings.grams_per_metre * length + right.milligrams
+  Rod { length, pivot, loaded: Load { milligrams, reach } }
+}
+
+// Any rod that's longer than one with room for a knot has room too, so this can search by halving.
+fn least_length(left: Load, right: Load, settings: Settings) -> Length? {
+  claim if result is some(length) {
+    length >= left.reach + settings.gap + right.reach and leaves_room(length, left, right, settings)
+  }
+
+  claim every other in left.reach + settings.gap + right.reach..=longest {
+    if leaves_room(other, left, right, settings) { result is some(length) and length <= other }
+  }
+
+  clear = try Length.of(left.reach + settings.gap + right.reach)
+  extra = (longest + 1 - clear).partition_point(
+    more => not has_room_for_knot(clear + more, left, right, settings)
+  )
+
+  prove every other in clear..clear + extra { not leaves_room(other, left, right, settings) } by {
+    longer_leaves_room(other, clear + extra - 1, left, right, settings)
+  }
+
+  Length.of(clear + extra)
+}
+
+fn has_room_for_knot(length: Length, left: Load, right: Load, settings: Settings) -> Bool {
+  claim result == leaves_room(length, left, right, settings)
+
+  pivot = balance_point(length, left, right, settings)
+  pivot.distance(length, :floor) >= knot_room
+    and pivot.distance(length, :ceiling) <= length - knot_room
+}
+
+// The rod's weight acts at its middle, which is the same as half of it at each end.
+fn balance_point(length: Length, left: Load, right: Load, settings: Settings) -> Pivot {
+  own_weight = settings.grams_per_metre * length
+  Pivot {
+    numerator: 2 * right.milligrams + own_weight,
+    denominator: 2 * (left.milligrams + own_weight + right.milligrams),
+  }
+}
+
+fn in_lowest_terms(pivot: Pivot) -> Pivot {
+  claim result.numerator * pivot.denominator == pivot.numerator * result.denominator
+
+  common = pivot.numerator.gcd(pivot.denominator)
+  Pivot { numerator: pivot.numerator / common, denominator: pivot.denominator / common }
+}
+
+// How far the pivot is from the left end, in the units of `length`.
+fn Pivot.distance(self, length: Positive, rounding: Round) -> Int {
+  length.mul_div(@numerator, @denominator, rounding) else never
+}
+
+pub fn Rod.mark_in_tenths(self) -> Int {
+  // It's off by half a tenth at most.
+  claim -@pivot.denominator
+    <= 2 * (result * @pivot.denominator - 10 * @length * @pivot.numerator)
+    <= @pivot.denominator
+
+  @pivot.distance(10 * @length, :half_even)
+}

@@ -1,0 +1,52 @@
+import random
+import ./plain
+
+const weightless = Settings { gap: 10, grams_per_metre: 0 }
+
+test "the rod's own weight moves the pivot toward its middle" {
+  (cork, cone) = (Load.of_trinket(9, 40), Load.of_trinket(22, 60))
+  expect fit(cork, cone, weightless)?.pivot == Pivot { numerator: 22, denominator: 31 }
+  expect fit(cork, cone, Settings { gap: 10, grams_per_metre: 25 }) == Rod {
+    length: 60,
+    pivot: Pivot { numerator: 7, denominator: 10 },
+    loaded: Load { milligrams: 32_500, reach: 62 },
+  }
+}
+
+test "each odd width is rounded up by itself" {
+  expect fit(Load.of_trinket(5, 41), Load.of_trinket(5, 41), weightless)?.length == 52
+}
+
+test "a rod is made longer to leave room for a knot, at either end" {
+  (bead, key) = (Load.of_trinket(3, 12), Load.of_trinket(30, 55))
+  expect fit(bead, key, weightless)?.length == 55
+  expect fit(key, bead, weightless)?.length == 55
+}
+
+test "a rod may be 100000 mm and no more, for the knot or for the loads" {
+  bead = Load.of_trinket(1, 30)
+  expect fit(bead, Load.of_trinket(19_999, 30), weightless)?.length == 100_000
+  expect fit(bead, Load.of_trinket(20_000, 30), weightless) is none
+  expect fit(bead, Load { milligrams: 1000, reach: 99_975 }, weightless)?.length == 100_000
+  expect fit(bead, Load { milligrams: 1000, reach: 99_976 }, weightless) is none
+}
+
+test "a mark that's exactly between two tenths is rounded to the even one" {
+  (light, heavy) = (Load.of_trinket(1, 20), Load.of_trinket(3, 20))
+  expect fit(light, heavy, Settings { ..weightless, gap: 1 })?.mark_in_tenths() == 158
+  expect fit(light, heavy, Settings { ..weightless, gap: 3 })?.mark_in_tenths() == 172
+}
+
+fn any_scale(edit rng: random.Rng, most: Int) -> Int {
+  rng.between(1, most >> rng.below(most.bit_width()))
+}
+
+test "the length is the first that fits, for loads and rods of any scale" (seed: u64) {
+  var rng = random.new(seed)
+  left = Load { milligrams: any_scale(edit rng, 1 << 40), reach: any_scale(edit rng, 70_000) }
+  right = Load { milligrams: any_scale(edit rng, 1 << 40), reach: any_scale(edit rng, 70_000) }
+  (gap, grams_per_metre) = (any_scale(edit rng, 1001) - 1, any_scale(edit rng, 1001) - 1)
+  clear = left.reach + gap + right.reach
+  expect fit(left, right, Settings { gap, grams_per_metre }).map(rod => Int(rod.length))
+    == plain.least_length(clear, left.milligrams, right.milligrams, grams_per_metre)
+}
