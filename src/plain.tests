@@ -108,3 +108,53 @@ pub fn least_length(clear: Int, left: Int, right: Int, grams_per_metre: Int) -> 
 
   none
 }
+
+// Returns the whole build sheet for two or more trinkets that are given by name, weight and width,
+// or none if an arm would be too long.
+pub fn sheet(trinkets: [(Text, Int, Int)], gap: Int, grams_per_metre: Int) -> Text? {
+  var arms = List<Text>()
+  top = try build(edit arms, trinkets, gap, grams_per_metre)
+  "{arms.join("")}Rod: {top.rod_length} mm. Turning circle: {2 * top.reach} mm.\n"
+}
+
+data Built { label: Text, milligrams: Int, reach: Int, rod_length: Int }
+
+fn build(
+  edit arms: List<Text>,
+  trinkets: [(Text, Int, Int)],
+  gap: Int,
+  grams_per_metre: Int,
+) -> Built? {
+  if trinkets is [(name, grams, width)] {
+    label = "{name}: {grams} g, {width} mm"
+    return Built { label, milligrams: grams * 1000, reach: (width + 1) / 2, rod_length: 0 }
+  }
+
+  var on_left = List<(Text, Int, Int)>(), on_right = List<(Text, Int, Int)>()
+  for i, goes_left in lighter_side(trinkets.map(trinket => trinket.1)) {
+    if goes_left { on_left.push(trinkets[i]) } else { on_right.push(trinkets[i]) }
+  }
+
+  left = try build(edit arms, on_left, gap, grams_per_metre)
+  right = try build(edit arms, on_right, gap, grams_per_metre)
+  clear = left.reach + right.reach + gap
+  length = try least_length(clear, left.milligrams, right.milligrams, grams_per_metre)
+  rod_length = left.rod_length + right.rod_length + length
+  milligrams = 1000 * trinkets.sum(trinket => trinket.1) + grams_per_metre * rod_length
+
+  // The pivot is `moment / whole` millimetres from the left end.
+  moment = 2 * right.milligrams * length + grams_per_metre * length * length
+  whole = 2 * milligrams
+  (below, over) = (10 * moment / whole, 10 * moment % whole)
+  tenths = below + Int(2 * over > whole or (2 * over == whole and below % 2 == 1))
+  common = moment.gcd(whole * length)
+  farthest = max(moment + left.reach * whole, (length + right.reach) * whole - moment)
+  arms.push(
+    "Arm {arms.size + 1}: cut {length} mm, mark {(F64(tenths) / 10.0).to_fixed(1)} mm "
+      + "({moment / common}/{whole * length / common}), "
+      + "weighs {(F64(milligrams) / 1000.0).to_fixed(3)} g\n"
+      + "  left: {left.label}\n  right: {right.label}\n"
+  )
+
+  Built { label: "arm {arms.size}", milligrams, reach: farthest.ceil_div(whole), rod_length }
+}

@@ -1,0 +1,62 @@
+import random
+import ./plain
+import ./shapes { Shape }
+
+fn sheet_of(trinkets: [(Text, Int, Int)], settings: Settings) -> Text? {
+  contents = trinkets.map(((name, grams, width)) => "{name}: {grams}, {width} mm\n").join("")
+  parsed = drawer.parse(contents.into_bytes(), :needed(none))
+  sheet = design(parsed.trinkets, parsed.grams, parsed.widths, settings) catch _ { return none }
+  sheet.write(parsed.names)
+}
+
+test "trinkets of one name and weight keep their own widths" {
+  expect sheet_of([("perle dorée", 5, 11), ("perle dorée", 5, 90)], Settings {
+    gap: 0,
+    grams_per_metre: 1,
+  }) == """
+    Arm 1: cut 51 mm, mark 25.5 mm (1/2), weighs 10.051 g
+      left: perle dorée: 5 g, 11 mm
+      right: perle dorée: 5 g, 90 mm
+    Rod: 51 mm. Turning circle: 142 mm.
+
+    """
+}
+
+test "a left load stays on the left when its rod makes it the heavier" {
+  expect sheet_of([("a", 1, 10), ("b", 1, 10), ("c", 3, 10)], Settings {
+    gap: 0,
+    grams_per_metre: 1000,
+  }) == """
+    Arm 1: cut 10 mm, mark 5.0 mm (1/2), weighs 12.000 g
+      left: a: 1 g, 10 mm
+      right: b: 1 g, 10 mm
+    Arm 2: cut 15 mm, mark 5.2 mm (7/20), weighs 30.000 g
+      left: arm 1
+      right: c: 3 g, 10 mm
+    Rod: 25 mm. Turning circle: 32 mm.
+
+    """
+}
+
+test "an arm that's too long leaves no sheet, even if it's the last" {
+  settings = Settings { gap: 0, grams_per_metre: 0 }
+  sail: (Text, Int, Int) = ("sail", 1, 10_000)
+  expect sheet_of(List.filled(16, sail), settings) is not none
+  expect sheet_of(List.filled(32, sail), settings) is none
+}
+
+type DrawerSize = Int where 2 <= it <= 40
+
+test "the sheet is the plain version's" (
+  shape: Shape,
+  size: DrawerSize,
+  seed: u16,
+  settings: Settings,
+) {
+  var rng = random.new(seed)
+  widest = 10.pow(rng.between(0, 4))
+  weights = shapes.weights(shape, size, seed)
+  trinkets = List.filled_by(size, i => ("n°{i}", weights[i], rng.between(1, widest)))
+  expect sheet_of(trinkets, settings)
+    == plain.sheet(trinkets, settings.gap, settings.grams_per_metre)
+}
