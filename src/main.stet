@@ -1,20 +1,31 @@
-// mobile [DRAWER]
+// mobile [--build [--width MM] [--gap MM] [--rod GRAMS]] [DRAWER]
 //
-// Reads a drawer of weighed trinkets, and prints a plan for hanging them all as a balanced mobile.
+// Reads a drawer of weighed trinkets, and prints a plan for hanging them all as a balanced mobile,
+// or a sheet to build it from.
 import cli
 import cores
 import io
 import system
 import ./drawer
 import ./plan { Plan }
-import ./trinket { weight }
+import ./rod
+import ./sheet
+import ./trinket { Width, weight }
 
 // Prints a plan for hanging a drawer of trinkets as a balanced mobile.
 data Options {
-  file: cli.FileOrDash?,  // a line such as "brass key: 30" for each trinket (default: stdin)
+  file: cli.FileOrDash?,    // a line such as "brass key: 30" for each trinket (default: stdin)
+  build: Bool,              // print a build sheet, with real lengths, in place of the plan
+  width: Width?,            // the width of any trinket whose line has none
+  gap: rod.Gap?,            // the room between an arm's two loads (default: 10)
+  rod: rod.GramsPerMetre?,  // what a metre of rod weighs (default: 0)
 }
+  where build or (width is none and gap is none and rod is none),
+    "--width, --gap and --rod need --build"
 
-Options is cli.Cli { file as "DRAWER" }
+Options is cli.Cli {
+  file as "DRAWER", width as "--width MM", gap as "--gap MM", rod as "--rod GRAMS"
+}
 
 fn read_drawer(path: Path?) -> List<u8> {
   if path is some(file) { io.read(file) } else { io.read_stdin() }
@@ -43,17 +54,36 @@ fn print_plan(take parsed: drawer.Drawer) {
   }
 }
 
+fn print_sheet(take parsed: drawer.Drawer, settings: rod.Settings) {
+  proved require parsed.trinkets.size >= 2, parsed.grams == weight(parsed.trinkets)
+  proved require drawer.all_have_widths(parsed.trinkets, parsed.widths)
+
+  drawer.Drawer { names, widths, trinkets, grams } = take parsed
+  print(sheet.design(trinkets, grams, widths, settings).write(names))
+}
+
 fn print(text: [u8]) { io.with_stdout(add => add(text)) }
 
 fn main() -> u8 {
   options = cli.read<Options>("mobile") catch e { return cli.report(e) }
   path = if options.file is some(file) { file.path() } else { none }
   contents = read_drawer(path) catch e { return io.report(2, "mobile: {e}") }
-  parsed = drawer.parse(contents) catch mistake {
+  width_use: drawer.WidthUse = if options.build { :needed(options.width) } else { :unused }
+  parsed = drawer.parse(contents, width_use) catch mistake {
     return io.report(1, "mobile: {system.unquoted_line(mistake.message())}")
   }
 
-  print_plan(parsed) catch e { return io.report(101, "mobile: the plan is incomplete: {e}") }
+  if options.build and parsed.trinkets.size > 1 {
+    settings = rod.Settings { gap: options.gap else 10, grams_per_metre: options.rod else 0 }
+    print_sheet(parsed, settings) catch e {
+      return match e {
+        sheet.ArmTooLong(_) => io.report(1, "mobile: an arm would be over {rod.longest} mm long")
+        io.Error(reason) => io.report(101, "mobile: the sheet is incomplete: {reason}")
+      }
+    }
+  } else {
+    print_plan(parsed) catch e { return io.report(101, "mobile: the plan is incomplete: {e}") }
+  }
 
   0
 }

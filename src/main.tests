@@ -122,6 +122,150 @@ test "widths don't change the plain plan, but a wrong one is a mistake" with sce
   })
 }
 
+test "a build sheet, with a width for the trinket that gives none" with scenarios {
+  input = "cork: 9 g, 40 mm\npine cone: 22 g, 60 mm\ngoat bell: 41\n"
+  expected = """
+    Arm 1: cut 60 mm, mark 42.0 mm (7/10), weighs 32.500 g
+      left: cork: 9 g, 40 mm
+      right: pine cone: 22 g, 60 mm
+    Arm 2: cut 97 mm, mark 53.9 mm (3377/6074), weighs 75.925 g
+      left: arm 1
+      right: goat bell: 41 g, 50 mm
+    Rod: 157 mm. Turning circle: 232 mm.
+
+    """
+  with_tool(() => {
+    expect run_command("--build --width 50 --rod 25", input: input)
+      == CommandResult { stdout: expected }
+  })
+}
+
+test "a sheet lists an arm's left load, then its right, and then the arm" with scenarios {
+  contents = "brass key: 30 g, 55 mm\nscallop shell: 24, 81 mm\npine cone:22g,60mm\r\n"
+    + "goat bell: 41 g, 045 mm\n\nglass bead: 3 g, 12 mm\n"
+    + "tin soldier, painted: 17 g, 30 mm\ncork: 9 g, 25 mm\n"
+  expected = """
+    Arm 1: cut 55 mm, mark 50.0 mm (10/11), weighs 33.000 g
+      left: glass bead: 3 g, 12 mm
+      right: brass key: 30 g, 55 mm
+    Arm 2: cut 65 mm, mark 36.7 mm (22/39), weighs 39.000 g
+      left: tin soldier, painted: 17 g, 30 mm
+      right: pine cone: 22 g, 60 mm
+    Arm 3: cut 135 mm, mark 73.1 mm (13/24), weighs 72.000 g
+      left: arm 1
+      right: arm 2
+    Arm 4: cut 74 mm, mark 53.8 mm (8/11), weighs 33.000 g
+      left: cork: 9 g, 25 mm
+      right: scallop shell: 24 g, 81 mm
+    Arm 5: cut 110 mm, mark 60.9 mm (41/74), weighs 74.000 g
+      left: arm 4
+      right: goat bell: 41 g, 45 mm
+    Arm 6: cut 278 mm, mark 140.9 mm (37/73), weighs 146.000 g
+      left: arm 3
+      right: arm 5
+    Rod: 717 mm. Turning circle: 542 mm.
+
+    """
+  with_tool(() => {
+    write_file("drawer.txt", contents)
+    expect run_command("--build --gap 20 drawer.txt") == CommandResult { stdout: expected }
+  })
+}
+
+test "a sheet with no gap, whose rods outweigh its trinkets" with scenarios {
+  input = "feather: 2 g, 200 mm\nleaf: 3 g, 150 mm\nthimble: 6 g, 20 mm\n"
+  expected = """
+    Arm 1: cut 175 mm, mark 93.1 mm (33/62), weighs 15.500 g
+      left: feather: 2 g, 200 mm
+      right: leaf: 3 g, 150 mm
+    Arm 2: cut 204 mm, mark 73.3 mm (606/1687), weighs 33.740 g
+      left: arm 1
+      right: thimble: 6 g, 20 mm
+    Rod: 379 mm. Turning circle: 536 mm.
+
+    """
+  with_tool(() => {
+    expect run_command("--build --rod 60 --gap 0", input: input)
+      == CommandResult { stdout: expected }
+  })
+}
+
+test "an arm may be 100000 mm long" with scenarios {
+  input = "bead: 1\nanvil: 19999\n"
+  expected = """
+    Arm 1: cut 100000 mm, mark 99995.0 mm (19999/20000), weighs 20000.000 g
+      left: bead: 1 g, 30 mm
+      right: anvil: 19999 g, 30 mm
+    Rod: 100000 mm. Turning circle: 200020 mm.
+
+    """
+  with_tool(() => {
+    expect run_command("--build --width 30", input: input) == CommandResult { stdout: expected }
+  })
+}
+
+test "a longer one gets a message and no sheet" with scenarios {
+  with_tool(() => {
+    expect run_command("--build --width 30", input: "a: 1\nb: 1\nanvil: 40001\n")
+      == CommandResult { exit_code: 1, stderr: "mobile: an arm would be over 100000 mm long\n" }
+  })
+}
+
+const no_width =
+  "the trinket has no width; end its line with one, as in `cork: 9 g, 40 mm`, or use --width"
+
+test "only the first wrong line of a drawer to build is reported" with scenarios {
+  with_tool(() => {
+    expect run_command("--build", input: "cork: 9 g, 40 mm\npine cone: 22\nfeather: 0 g, 90 mm\n")
+      == refusal(2, no_width)
+    expect run_command("--build --width 50", input: "cork: 9 g, 40 mm\nanvil: 1,250 mm\n")
+      == refusal(2, "the weight has to be in whole grams, as in `30` or `30 g`")
+  })
+}
+
+test "a lone trinket needs a width too, and gets the plain plan" with scenarios {
+  alone = CommandResult { stdout: "One trinket needs no arm.\n\n─ cork: 9 g\n" }
+  with_tool(() => {
+    expect run_command("--build", input: "cork: 9 g, 40 mm\n") == alone
+    expect run_command("--build --width 40", input: "cork: 9\n") == alone
+    expect run_command("--build", input: "cork: 9\n") == refusal(1, no_width)
+  })
+}
+
+test "an option may be at either of its limits, but only with --build" with scenarios {
+  input = "cork: 9 g, 40 mm\npine cone: 22 g, 60 mm\n"
+  with_tool(() => {
+    for option in [
+      "--width 1", "--width 10000", "--gap 0", "--gap 10", "--gap 1000", "--rod 0", "--rod 1000",
+    ] {
+      expect run_command("--build {option}", input: input).exit_code == 0
+      refused = run_command(option, input: input)
+      expect refused.exit_code == 2
+        and refused.stdout == ""
+        and refused.stderr.contains("need --build")
+    }
+  })
+}
+
+test "a bad value for an option is a wrong command line" with scenarios {
+  option = each(
+    "--width 0",
+    "--width 10001",
+    "--width 5mm",
+    "--width",
+    "--gap -1",
+    "--gap 1001",
+    "--gap=",
+    "--rod -1",
+    "--rod 1001",
+    "--rod 2.5",
+  )
+  with_tool(() => {
+    refused = run_command("pair.txt --build {option}")
+    expect refused.exit_code == 2 and refused.stdout == ""
+  })
+}
+
 test "a missing file, a wrong command line and a call for help" with scenarios {
   with_tool(() => {
     expect run_command("x")
@@ -133,7 +277,7 @@ test "a missing file, a wrong command line and a call for help" with scenarios {
 
 test "a reader that goes away ends the tool with 141" with scenarios {
   with_tool(() => {
-    process = start_command("pair.txt")
+    process = start_command(each("pair.txt", "--build --width 50 pair.txt"))
     process.close_output()
     expect process.wait_for_exit(1m) == 141
   })
