@@ -31,6 +31,12 @@ printf '%s: 1000000000000\n' a b c d > drawer
 expect_exit 1 "$PROGRAM" drawer
 expect_text err 'line 1: a trinket can weigh at most 100000 g'
 
+printf 'brass key: 30\nshell: 24\n' > drawer
+if [ -w /dev/full ]; then
+  expect_exit 101 sh -c '"$PROGRAM" --build --width 50 drawer > /dev/full'
+  expect_text err 'the sheet is incomplete'
+fi
+
 expect_exit 2 "$PROGRAM" missing
 expect_text err 'no such file or folder'
 

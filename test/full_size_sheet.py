@@ -1,0 +1,114 @@
+#!/usr/bin/env python3
+# Has the built program, $PROGRAM, make build sheets for two thousand trinkets, and builds each one
+# from its text, in exact fractions. The tree has to be the one that the plain plan prints.
+import math
+import os
+import random
+import re
+import resource
+import subprocess
+from collections import namedtuple
+from fractions import Fraction
+
+ARM = re.compile(r"Arm (\d+): cut (\d+) mm, mark (\d+\.\d) mm \((\d+/\d+)\), weighs (\d+\.\d{3}) g")
+
+# `radius` is how far the load can really swing, and `reach` is the ticket's rounded figure. `tree`
+# lists its arms and trinkets in the plain plan's order.
+Load = namedtuple("Load", "grams radius reach tree")
+
+
+def run(options, drawer):
+    text = "".join(f"{name}: {grams} g, {width} mm\n" for name, grams, width in drawer)
+    before = resource.getrusage(resource.RUSAGE_CHILDREN)
+    command = [os.environ["PROGRAM"], *options]
+    result = subprocess.run(command, input=text, encoding="utf-8", capture_output=True)
+    after = resource.getrusage(resource.RUSAGE_CHILDREN)
+    assert after.ru_utime + after.ru_stime - before.ru_utime - before.ru_stime < 2, options
+    return result
+
+
+def plain_tree(drawer):
+    lines = run([], drawer).stdout.split("\n\n")[1].splitlines()
+    return ["┬" if "┬" in line else line.split("─ ")[1] for line in lines]
+
+
+def trinket_load(name, grams, width):
+    return Load(grams, Fraction(width, 2), math.ceil(width / 2), [f"{name}: {grams} g"])
+
+
+def fits(length, left, right, gap, rod):
+    own = Fraction(rod * length, 1000)
+    pivot = (right.grams * length + own * length / 2) / (left.grams + own + right.grams)
+    return length >= left.reach + gap + right.reach and 5 <= pivot <= length - 5
+
+
+def check(title, drawer, gap, rod):
+    print(title)
+    result = run(["--build", "--gap", str(gap), "--rod", str(rod)], drawer)
+    assert (result.returncode, result.stderr) == (0, ""), result.stderr
+    *lines, last = result.stdout.splitlines()
+
+    # Hanging a load takes it off the bench, so it can't be hung twice, or before it's made.
+    bench = {f"{name}: {g} g, {mm} mm": trinket_load(name, g, mm) for name, g, mm in drawer}
+    total_length = 0
+    for at in range(0, len(lines), 3):
+        line, left_line, right_line = lines[at : at + 3]
+        number, length, mark, share, weighs = ARM.fullmatch(line).groups()
+        left = bench.pop(re.fullmatch("  left: (.+)", left_line)[1])
+        right = bench.pop(re.fullmatch("  right: (.+)", right_line)[1])
+        length = int(length)
+        own = Fraction(rod * length, 1000)
+        to_left = length * Fraction(share)
+        to_right = length - to_left
+
+        assert int(number) == at // 3 + 1, line
+        assert length - left.radius - right.radius >= gap, line
+        assert left.grams * to_left == right.grams * to_right + own * (to_right - to_left) / 2, line
+        assert min(to_left, to_right) >= 5 and length <= 100_000, line
+        assert fits(length, left, right, gap, rod), line
+        assert not fits(length - 1, left, right, gap, rod), line
+        assert str(Fraction(share)) == share and Fraction(mark) == round(to_left, 1), line
+        assert Fraction(weighs) == left.grams + own + right.grams, line
+
+        total_length += length
+        bench[f"arm {number}"] = Load(
+            Fraction(weighs),
+            max(to_left + left.radius, to_right + right.radius),
+            math.ceil(max(to_left + left.reach, to_right + right.reach)),
+            ["┬"] + left.tree + right.tree,
+        )
+
+    [top] = bench.values()
+    assert top.tree == plain_tree(drawer), title
+    assert last == f"Rod: {total_length} mm. Turning circle: {2 * top.reach} mm.", last
+
+
+def check_refused(title, drawer):
+    print(title)
+    result = run(["--build"], drawer)
+    assert (result.returncode, result.stdout) == (1, "") and "100000" in result.stderr, title
+
+
+def drawer_of(weights, narrowest, widest):
+    return [(f"trinket {i}", g, rng.randint(narrowest, widest)) for i, g in enumerate(weights)]
+
+
+def between(lightest, heaviest):
+    return [rng.randint(lightest, heaviest) for _ in range(2000)]
+
+
+rng = random.Random(1)
+check("up to a kilogram", drawer_of(between(200, 1000), 1, 30), gap=10, rod=25)
+check("weightless rods", drawer_of(between(200, 1000), 1, 30), gap=0, rod=0)
+check("beads on the heaviest rod", drawer_of(between(1, 5), 1, 30), gap=3, rod=1000)
+check("up to the heaviest weight", drawer_of(between(50_000, 100_000), 1, 30), gap=10, rod=999)
+
+# Every total is a multiple of 3 or one more, and half is neither, so no search can stop early.
+thirds = [3 * rng.randint(100, 332) for _ in range(1998)]
+thirds += [301, 303 if sum(thirds) % 2 == 0 else 306]
+check("no even split", drawer_of(thirds, 1, 30), gap=10, rod=25)
+
+# A thousand of these and their gaps come to just 100000 mm.
+check("the longest arm", drawer_of([1000] * 2000, 90, 90), gap=10, rod=0)
+check_refused("only the last arm is too long", drawer_of([1000] * 2000, 91, 91))
+check_refused("the widest trinkets", drawer_of(between(1, 1000), 10_000, 10_000))
