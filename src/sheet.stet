@@ -1,6 +1,8 @@
 // Makes a build sheet: the plain plan's arms, with real rods, in the order that they're made.
 //
 // Any arm may turn out to be too long, so they're all designed before a line is written.
+part proofs/sheet
+
 import ./drawer { Widths, all_have_widths }
 import ./mobile
 import ./rod { Load, Rod, Settings }

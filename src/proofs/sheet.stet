@@ -1,0 +1,192 @@
+// Why loads can't collide. This looks at a sheet from above, and goes only by what's cut and hung:
+// the rods' lengths, their pivots and the trinkets' widths. It takes no arm's reach on trust.
+//
+// Coordinates are whole numbers, with `scale` of them to a millimetre, and any scale will do.
+part of sheet
+
+pub spec data Point { x: Int, y: Int }
+
+// However everything turns, no spot of an arm's left load is closer than the gap to one of its
+// right load. Each trail starts at its end of the arm.
+pub proof fn loads_keep_the_gap(
+  sheet: Sheet,
+  settings: Settings,
+  index: Int,
+  left: [Point],
+  right: [Point],
+  scale: Int,
+) {
+  require are_right(sheet.arms, settings), 0 <= index < sheet.arms.size, scale >= 1
+
+  spec arm = sheet.arms[index]
+
+  require is_trail(left, arm.left, sheet.arms, scale), is_trail(right, arm.right, sheet.arms, scale)
+  require distance_squared(left[0], right[0]) == squared(scale * arm.rod.length)
+
+  claim distance_squared(left[left.size - 1], right[right.size - 1])
+    >= squared(scale * settings.gap)
+
+  left_load = load_of(arm.left, sheet.arms) else never
+  right_load = load_of(arm.right, sheet.arms) else never
+  stays_within_reach(left, arm.left, left_load, sheet.arms, settings, scale)
+  stays_within_reach(right, arm.right, right_load, sheet.arms, settings, scale)
+  mul_monotonic(left_load.reach + settings.gap + right_load.reach, arm.rod.length, scale)
+  stay_apart(
+    left[0],
+    left[left.size - 1],
+    right[right.size - 1],
+    right[0],
+    scale * left_load.reach,
+    scale * settings.gap,
+    scale * right_load.reach,
+  )
+}
+
+// A trail starts at the thread that a piece hangs from, and leads down to any spot that it could
+// cover. Each step goes in any direction: across a trinket, or along a rod toward one of its ends.
+spec fn is_trail(points: [Point], piece: Piece, arms: [Arm], scale: Int) -> Bool {
+  decreases points.size
+
+  if points.size < 2 { return points.size == 1 }
+  (from, to, rest) = (points[0], points[1], points[1..])
+  match piece {
+    :trinket(_, width) => rest.size == 1 and is_within_fraction(from, to, scale * width, 2)
+    :arm(index) => {
+      arm = arms.get(index) else return false
+      (whole, share) = (arm.rod.pivot.denominator, arm.rod.pivot.numerator)
+      (is_within_fraction(from, to, scale * arm.rod.length * share, whole)
+          and is_trail(rest, arm.left, arms, scale))
+        or (is_within_fraction(from, to, scale * arm.rod.length * (whole - share), whole)
+          and is_trail(rest, arm.right, arms, scale))
+    }
+  }
+}
+
+spec fn is_within(a: Point, b: Point, distance: Int) -> Bool {
+  distance >= 0 and distance_squared(a, b) <= squared(distance)
+}
+
+spec fn is_within_fraction(a: Point, b: Point, numerator: Int, denominator: Int) -> Bool {
+  distance_squared(a, b) * squared(denominator) <= squared(numerator)
+}
+
+spec fn distance_squared(a: Point, b: Point) -> Int { squared(a.x - b.x) + squared(a.y - b.y) }
+
+spec fn squared(number: Int) -> Int { number * number }
+
+proof fn stays_within_reach(
+  points: [Point],
+  piece: Piece,
+  load: Load,
+  arms: [Arm],
+  settings: Settings,
+  scale: Int,
+) {
+  require are_right(arms, settings), load_of(piece, arms) == load, scale >= 1
+  require is_trail(points, piece, arms, scale)
+  claim is_within(points[0], points[points.size - 1], scale * load.reach)
+  decreases points.size
+
+  if points.size < 2 { return }
+  (from, to, rest) = (points[0], points[1], points[1..])
+  match piece {
+    :trinket(_, width) => rounded_up(from, to, width, 2, load.reach, scale)
+    :arm(index) => {
+      arm = arms[index]
+      (whole, share) = (arm.rod.pivot.denominator, arm.rod.pivot.numerator)
+      goes_left = is_within_fraction(from, to, scale * arm.rod.length * share, whole)
+        and is_trail(rest, arm.left, arms, scale)
+      (below, distance) = if goes_left {
+        (arm.left, arm.rod.length * share)
+      } else {
+        (arm.right, arm.rod.length * (whole - share))
+      }
+
+      below_load = load_of(below, arms) else never
+      stays_within_reach(rest, below, below_load, arms, settings, scale)
+      rounded_up(from, to, distance, whole, load.reach - below_load.reach, scale)
+      triangle(
+        from,
+        to,
+        points[points.size - 1],
+        scale * (load.reach - below_load.reach),
+        scale * below_load.reach,
+      )
+    }
+  }
+}
+
+proof fn rounded_up(a: Point, b: Point, distance: Int, divisor: Int, bound: Int, scale: Int) {
+  require scale >= 1, divisor >= 1, distance >= 0, distance.ceil_div(divisor) <= bound
+  require is_within_fraction(a, b, scale * distance, divisor)
+  claim is_within(a, b, scale * bound)
+
+  mul_monotonic(distance.ceil_div(divisor), bound, divisor)
+  mul_monotonic(distance, bound * divisor, scale)
+  squares_keep_order(scale * distance, scale * bound * divisor)
+  prove distance_squared(a, b) * squared(divisor) <= squared(scale * bound) * squared(divisor)
+  cancel(distance_squared(a, b), squared(scale * bound), squared(divisor))
+}
+
+// The triangle inequality.
+proof fn triangle(a: Point, b: Point, c: Point, first: Int, second: Int) {
+  require is_within(a, b, first), is_within(b, c, second)
+  claim is_within(a, c, first + second)
+
+  dot = dot_product(a, b, c)
+  dot_is_at_most(a, b, c, first, second)
+  prove distance_squared(a, c) == distance_squared(a, b) + 2 * dot + distance_squared(b, c)
+}
+
+spec fn dot_product(a: Point, b: Point, c: Point) -> Int {
+  (b.x - a.x) * (c.x - b.x) + (b.y - a.y) * (c.y - b.y)
+}
+
+proof fn dot_is_at_most(a: Point, b: Point, c: Point, first: Int, second: Int) {
+  require is_within(a, b, first), is_within(b, c, second)
+  claim dot_product(a, b, c) <= first * second
+
+  dot = dot_product(a, b, c)
+  cross = (b.x - a.x) * (c.y - b.y) - (b.y - a.y) * (c.x - b.x)
+  prove squared(dot) + squared(cross) == distance_squared(a, b) * distance_squared(b, c)
+  product_grows(distance_squared(a, b), distance_squared(b, c), squared(first), squared(second))
+  root_is_at_most(dot, cross, first, second)
+}
+
+proof fn root_is_at_most(dot: Int, cross: Int, first: Int, second: Int) {
+  require first >= 0, second >= 0, squared(dot) + squared(cross) <= squared(first) * squared(second)
+  claim dot <= first * second
+
+  prove squared(cross) >= 0
+  prove squared(first) * squared(second) == squared(first * second)
+
+  squares_keep_order(dot, first * second)
+}
+
+// If b and c were any closer, the way from a to d through them would be too short.
+proof fn stay_apart(a: Point, b: Point, c: Point, d: Point, first: Int, gap: Int, last: Int) {
+  require is_within(a, b, first), is_within(d, c, last), gap >= 0
+  require distance_squared(a, d) >= squared(first + gap + last)
+  claim distance_squared(b, c) >= squared(gap)
+
+  if distance_squared(b, c) < squared(gap) {
+    triangle(a, b, c, first, gap)
+    dot_is_at_most(a, b, c, first, gap)
+    dot_is_at_most(a, c, d, first + gap, last)
+    prove distance_squared(a, c)
+      == distance_squared(a, b) + 2 * dot_product(a, b, c) + distance_squared(b, c)
+    prove distance_squared(a, d)
+      == distance_squared(a, c) + 2 * dot_product(a, c, d) + distance_squared(c, d)
+  }
+}
+
+proof fn squares_keep_order(a: Int, b: Int) {
+  require b >= 0
+  claim if 0 <= a <= b { squared(a) <= squared(b) }
+  claim if a > b { squared(a) > squared(b) }
+}
+
+proof fn cancel(a: Int, b: Int, factor: Int) {
+  require factor > 0, a * factor <= b * factor
+  claim a <= b
+}
