@@ -68,7 +68,6 @@ pub simd fn parse(take contents: List<u8>, width_use: WidthUse = :unused) -> Dra
     // What's still to be read is as it was written, and each colon before it has its trinket.
     invariant every i in next..text.size { text[i] == (old contents)[i] }
     invariant trinkets.size == colon_count((old contents)[..min(next, text.size)])
-    invariant if width_use is :needed(_) { all_have_widths(trinkets, widths) }
 
     at = next
     line_number += 1

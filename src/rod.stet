@@ -68,6 +68,7 @@ pub fn fit(left: Load, right: Load, settings: Settings) -> Rod? {
     }
   }
 
+  // A rod balances at just one point, so one that keeps the rules has a length that's searched for.
   prove every other: Rod {
     if is_right_for(other, left, right, settings) {
       leaves_room(other.length, left, right, settings)

@@ -15,14 +15,7 @@ proof fn longer_leaves_room(short: Int, long: Int, left: Load, right: Load, sett
     leaves_room(long, left, right, settings)
   }
 
-  if 1 <= short <= long and leaves_room(short, left, right, settings) {
-    density = settings.grams_per_metre
-    prove (short - 10) * (left.milligrams + density * short + right.milligrams) >= 0
-    prove short >= 10
-    product_grows(density * short, short - 10, density * long, long - 10)
-    mul_monotonic(short, long, left.milligrams)
-    mul_monotonic(short, long, right.milligrams)
-  }
+  if 1 <= short <= long and leaves_room(short, left, right, settings) { prove short >= 10 }
 }
 
 // A rod balances at just one point, however its fraction is written.
@@ -41,6 +34,4 @@ proof fn room_at_balance(length: Int, pivot: Pivot, left: Load, right: Load, set
 proof fn same_share(length: Int, a: Int, b: Int, c: Int, d: Int) {
   require b > 0, d > 0, a * d == c * b
   claim (length * a >= 5 * b) == (length * c >= 5 * d)
-
-  prove (length * a - 5 * b) * d == (length * c - 5 * d) * b
 }

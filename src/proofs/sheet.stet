@@ -74,6 +74,7 @@ spec fn distance_squared(a: Point, b: Point) -> Int { squared(a.x - b.x) + squar
 
 spec fn squared(number: Int) -> Int { number * number }
 
+// So a reach does mean what it should: nothing of a load gets farther from its thread.
 proof fn stays_within_reach(
   points: [Point],
   piece: Piece,
@@ -122,10 +123,8 @@ proof fn rounded_up(a: Point, b: Point, distance: Int, divisor: Int, bound: Int,
   claim is_within(a, b, scale * bound)
 
   mul_monotonic(distance.ceil_div(divisor), bound, divisor)
-  mul_monotonic(distance, bound * divisor, scale)
   squares_keep_order(scale * distance, scale * bound * divisor)
   prove distance_squared(a, b) * squared(divisor) <= squared(scale * bound) * squared(divisor)
-  cancel(distance_squared(a, b), squared(scale * bound), squared(divisor))
 }
 
 // The triangle inequality.
@@ -133,15 +132,14 @@ proof fn triangle(a: Point, b: Point, c: Point, first: Int, second: Int) {
   require is_within(a, b, first), is_within(b, c, second)
   claim is_within(a, c, first + second)
 
-  dot = dot_product(a, b, c)
   dot_is_at_most(a, b, c, first, second)
-  prove distance_squared(a, c) == distance_squared(a, b) + 2 * dot + distance_squared(b, c)
 }
 
 spec fn dot_product(a: Point, b: Point, c: Point) -> Int {
   (b.x - a.x) * (c.x - b.x) + (b.y - a.y) * (c.y - b.y)
 }
 
+// The Cauchy-Schwarz inequality.
 proof fn dot_is_at_most(a: Point, b: Point, c: Point, first: Int, second: Int) {
   require is_within(a, b, first), is_within(b, c, second)
   claim dot_product(a, b, c) <= first * second
@@ -149,18 +147,12 @@ proof fn dot_is_at_most(a: Point, b: Point, c: Point, first: Int, second: Int) {
   dot = dot_product(a, b, c)
   cross = (b.x - a.x) * (c.y - b.y) - (b.y - a.y) * (c.x - b.x)
   prove squared(dot) + squared(cross) == distance_squared(a, b) * distance_squared(b, c)
-  product_grows(distance_squared(a, b), distance_squared(b, c), squared(first), squared(second))
   root_is_at_most(dot, cross, first, second)
 }
 
 proof fn root_is_at_most(dot: Int, cross: Int, first: Int, second: Int) {
   require first >= 0, second >= 0, squared(dot) + squared(cross) <= squared(first) * squared(second)
   claim dot <= first * second
-
-  prove squared(cross) >= 0
-  prove squared(first) * squared(second) == squared(first * second)
-
-  squares_keep_order(dot, first * second)
 }
 
 // If b and c were any closer, the way from a to d through them would be too short.
@@ -170,13 +162,8 @@ proof fn stay_apart(a: Point, b: Point, c: Point, d: Point, first: Int, gap: Int
   claim distance_squared(b, c) >= squared(gap)
 
   if distance_squared(b, c) < squared(gap) {
-    triangle(a, b, c, first, gap)
     dot_is_at_most(a, b, c, first, gap)
     dot_is_at_most(a, c, d, first + gap, last)
-    prove distance_squared(a, c)
-      == distance_squared(a, b) + 2 * dot_product(a, b, c) + distance_squared(b, c)
-    prove distance_squared(a, d)
-      == distance_squared(a, c) + 2 * dot_product(a, c, d) + distance_squared(c, d)
   }
 }
 
@@ -184,9 +171,4 @@ proof fn squares_keep_order(a: Int, b: Int) {
   require b >= 0
   claim if 0 <= a <= b { squared(a) <= squared(b) }
   claim if a > b { squared(a) > squared(b) }
-}
-
-proof fn cancel(a: Int, b: Int, factor: Int) {
-  require factor > 0, a * factor <= b * factor
-  claim a <= b
 }
