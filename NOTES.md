@@ -1,7 +1,10 @@
 # Notes
 
 ## Open questions
-None.
+- Does "two thousand trinkets get their sheet or refusal within two seconds" hold above a kilogram
+  each? It's taken to follow the earlier answer, that the time is promised at a kilogram. Heavier
+  drawers usually take well under that, but some of nearly 100000 g each with no even split take
+  up to 2.5 s, as their plain plans already did. Those would need a faster search for splits.
 
 ## Rules that must always hold
 1. Every trinket in my drawer hangs exactly once, and nothing else does.

@@ -1,8 +1,8 @@
 # Balanced Mobile Designer
 
 Turns a drawer of weighed trinkets into a plan for a hanging mobile. Each arm splits its trinkets as
-evenly as they can be split, and its pivot moves to make up any difference. Arms and threads count as
-weightless.
+evenly as they can be split, and its pivot moves to make up any difference. In the plan, arms and
+threads count as weightless. `--build` prints a sheet to work from instead, with real lengths and rods.
 
     stet build
     tmp/main sample.txt
@@ -44,10 +44,48 @@ optional, so `clock at 10:15` is `clock at 10`, weighing 15 g.
 A trinket weighs from 1 to 100000 g, both included, and any other weight is a mistake. Leading zeros
 are harmless. There's no limit on the number of trinkets.
 
-The exit code is 1 for a mistake in the drawer, 2 for a wrong command line or a file that can't be
-read, 101 if the plan couldn't be written, and 102 if memory ran out. The plan is printed as it's
-designed, so after 101 or 102 a part of it may have been printed. If its reader goes away, as after
-`| head`, it stops quietly with 141.
+A line may end with its trinket's width, from 1 to 10000 whole millimetres, as in `cork: 9 g, 40 mm`.
+The comma and `mm` are required, and any other width is a mistake, with or without `--build`. So is a
+comma directly between digits, as in `anvil: 1,250 mm`. Widths never change the plain plan.
+
+The exit code is 1 for a mistake in the drawer or an arm that's too long, 2 for a wrong command line
+or a file that can't be read, 101 if the plan or sheet couldn't be written, and 102 if memory ran out.
+The plan is printed as it's designed, so after 101 or 102 a part of it may have been printed. If its
+reader goes away, as after `| head`, it stops quietly with 141.
+
+## The build sheet
+    printf 'cork: 9 g, 40 mm\npine cone: 22 g, 60 mm\ngoat bell: 41\n' | tmp/main --build --width 50 --rod 25
+
+prints
+
+    Arm 1: cut 60 mm, mark 42.0 mm (7/10), weighs 32.500 g
+      left: cork: 9 g, 40 mm
+      right: pine cone: 22 g, 60 mm
+    Arm 2: cut 97 mm, mark 53.9 mm (3377/6074), weighs 75.925 g
+      left: arm 1
+      right: goat bell: 41 g, 50 mm
+    Rod: 157 mm. Turning circle: 232 mm.
+
+Make the arms in that order, and tie each load to the very end of its rod. **Trinkets must hang by
+their middles,** since each is given just half its width on every side of its thread.
+
+The mark is where to tie the arm's own thread, from its left end, to the nearest tenth with ties to
+even. The fraction is its exact share of the length. "Weighs" is the rod and both loads, and threads
+weigh nothing. The last line has the length of all the rods, and twice the top arm's reach.
+
+| Option | Whole numbers | What it is |
+|-|-|-|
+| `--width` | 1 to 10000 mm | The width of any trinket that gives none. Without it, such a line is a mistake |
+| `--gap` | 0 to 1000 mm, default 10 | The room between an arm's two loads |
+| `--rod` | 0 to 1000, default 0 | The rod's weight, in grams per metre |
+
+These three need `--build`. The tree is the plain plan's, so splits go by the trinkets' weights alone.
+A lone trinket needs a width too, and gets the plain plan.
+
+A trinket's reach is half its width. An arm's is the greater, of its two ends, of the distance from
+the pivot plus that load's reach. Both are rounded up to a whole millimetre. An arm is cut to the least
+whole length that's at least its loads' reaches plus the gap, and has its exact pivot at least 5 mm
+from both ends, for the knot. If any arm would be over 100000 mm, there's a message and no sheet.
 
 ## How it works
 | File | What it does |
@@ -60,6 +98,8 @@ designed, so after 101 or 102 a part of it may have been printed. If its reader 
 | src/mobile.stet | Hangs a group from one arm, and places its pivot |
 | src/drawer.stet, src/quick_line.stet | Read the drawer, and its commonest kind of line quickly |
 | src/plan.stet, src/page.stet | Split down to single trinkets, and draw the tree in sections. From 3,000 trinkets, main does that on all cores |
+| src/rod.stet | Fits the shortest rod to two loads, in whole milligrams and exact fractions |
+| src/sheet.stet | Splits down to single trinkets as the plan does, fits the rods from the bottom up, and then writes the sheet |
 
 These are for trinkets of up to a kilogram in no particular order, with the plan written to a file on
 a machine with four cores. They're about the same whether the weights are spread evenly, are in steps
@@ -70,13 +110,18 @@ of 5 g, or are of a dozen kinds.
 | 2,000 | 1 to 2 ms | 2.1 MB |
 | 50,000 | 7 to 9 ms, or 14 to 21 ms on one core | under 6 MB |
 
+Lines with widths aren't read the quick way, so a plan for 50,000 of those takes about 15 ms. A build
+sheet for 2,000 takes about 4 ms.
+
 A group that can't be split in half needs a whole vector. That takes up to a bit for each gram in the
 group, and time that grows with its weight times the number of different weights. So a large enough
 drawer can still run out of memory: one bead among 50,000 trinkets of 100000 g takes about 600 MB.
+And 2,000 different trinkets of nearly 100000 g, chosen to have no even split, have taken up to 2.5 s,
+for a plan or a sheet alike.
 
 ## What's proved
-These hold for every drawer that's accepted, of any size. They're about the arms and trinkets that
-are handed to src/page.stet to be written, and stop short of the text.
+These hold for the plan of every drawer that's accepted, of any size. They're about the arms and
+trinkets that are handed to src/page.stet to be written, and stop short of the text.
 - **Every trinket hangs exactly once,** and nothing else does. The plan's sections cover the drawer
   once, and a section can't be finished until each of its trinkets has been drawn.
 - **Every trinket weighs from 1 to 100000 g.** Its type can hold no other weight.
@@ -96,14 +141,28 @@ their weights and doesn't overflow. It has as many trinkets as its text has colo
 becomes a trinket if it has exactly one. When src/quick_line.stet reads a line, it takes just that
 line, and the weight that it returns is the number that's written after the colon.
 
+These hold for every build sheet that `sheet.design` returns. They too stop short of the text.
+- **Seen from above, however everything turns, an arm's two loads never come closer than the gap.**
+  That's proved of points on the rods and trinkets themselves, and not just of the reaches.
+- **Every arm balances exactly at its fraction,** counting its own rod and all those below it, and
+  its pivot is at least 5 mm from both ends.
+- **Every trinket, and every arm but the last, is hung exactly once,** and nothing else is. No arm
+  is hung before it's made. A trinket has the width that the drawer kept for it. Reading that width
+  from its line is only tested.
+
+For any two loads, `rod.fit` is proved to give the shortest rod that keeps the rules, and to give none
+only if no rod of up to 100000 mm does. A mark is proved to be worked out to the nearest tenth. Overflow
+in a sheet's arithmetic is checked on every call.
+
 The rules for an arm are `is_right_for` in src/mobile.stet, and `Page.add_arm` takes no arm that
-breaks them. src/subsets.stet and src/bits.stet have the terms that the searches are proved against,
-and src/proofs/ has other lemmas. None of those is compiled.
+breaks them. Those for a rod are `is_right_for` in src/rod.stet, and the claim about the gap is in
+src/proofs/sheet.stet. src/subsets.stet and src/bits.stet have the terms that the searches are proved
+against, and src/proofs/ has other lemmas. None of those is compiled.
 
 ## What's only tested
-- The rest of reading a drawer: the names, the weights that aren't read the quick way, that a line
-  with no colon is only skipped if it's blank, and that a drawer gets a message and no plan just when
-  it has a mistake.
+- The rest of reading a drawer: the names, the widths, the weights that aren't read the quick way,
+  that a line with no colon is only skipped if it's blank, and that a drawer gets a message and no plan
+  just when it has a mistake.
 - That the text shows the arms and trinkets that were designed, with the right names, numbers and
   margins, that a section keeps the lines of the arms above it, and that main prints every section in
   order, on one core or several. test/full_size.py reads plans of 2,000 and 50,000 trinkets back, and
@@ -111,6 +170,11 @@ and src/proofs/ has other lemmas. None of those is compiled.
 - Which of several equally even splits is used, and that a pivot's fraction is in lowest terms. The
   plan is exactly the one that the plain version in src/plain.tests gives, on twelve shapes of drawer
   and however it's cut into sections.
+- That a sheet has the plain plan's tree, lists its arms in the order of left, right and then the arm,
+  goes by the options that were given, uses the shortest rods, and is refused only for an arm that's
+  too long. Also its text, with the lowest terms, the ties and the totals. Small sheets are compared
+  with the plain version's. test/full_size_sheet.py builds sheets of 2,000 trinkets from their text, in
+  exact fractions, and holds each to two seconds.
 - That two thousand trinkets take under two seconds, and under a megabyte to design and draw, even if
   they can't be split in half, and that up to twelve take under a megabyte whatever they weigh. The
   table's figures were measured by hand.
