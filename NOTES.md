@@ -1,10 +1,12 @@
 # Notes
 
 ## Open questions
-- Does "two thousand trinkets get their sheet or refusal within two seconds" hold above a kilogram
-  each? It's taken to follow the earlier answer, that the time is promised at a kilogram. Heavier
-  drawers usually take well under that, but some of nearly 100000 g each with no even split take
-  up to 2.5 s, as their plain plans already did. Those would need a faster search for splits.
+- Is it right that `--step` rounds up when the nearest multiple is too short to be safe? An arm is
+  already about as short as it can be, so rounding down usually brings its loads closer than the gap
+  (rule 8) or its pivot within 5 mm of an end (rule 3). The ticket doesn't lift those rules, so such
+  an arm gets the next multiple up: two 42 mm trinkets need 52 mm, and `--step 10` cuts 60, not 50.
+  An arm goes down whenever both rules still hold, which can happen since reaches are rounded up:
+  trinkets of 35 and 45 mm get 51 mm at step 1, and 50 at step 10.
 
 ## Rules that must always hold
 1. Every trinket in my drawer hangs exactly once, and nothing else does.
@@ -17,13 +19,16 @@
 5. A drawer with a mistake in it gets a message and no plan or sheet. No line is skipped or guessed
    at: each one that isn't blank has exactly one colon, and becomes exactly one trinket.
 6. Two thousand trinkets of up to a kilogram take a second or two at most, without a copy of the bit
-   vector for each trinket. Two thousand get their build sheet or refusal within two seconds.
+   vector for each trinket. They get their build sheet or refusal within two seconds, at any step.
+   Heavier drawers may take longer.
 7. Every trinket in a plan weighs from 1 to 100000 g, however its line was spaced or spelled.
 8. On a build sheet, seen from above and however everything turns, an arm's two loads never come
    closer than the gap.
 9. On a build sheet, every trinket, with its own width, and every arm but the last, is hung exactly
    once. No arm is hung before it's made.
 10. Widths never change the plain plan, and a build sheet has the plain plan's tree.
+11. Every length that a sheet tells me to cut is a multiple of the step.
+12. `--step 1` is the same as no `--step`: it rounds nothing, and changes no plan or sheet.
 
 ## Other rules
 - A trinket of 0 g is refused, since the pivot opposite it would be at the very end of the arm.
