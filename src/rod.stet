@@ -4,6 +4,7 @@
 // millimetre, so every weight is a whole number.
 part proofs/rod
 
+import ./distance { Distance, fraction }
 import ./trinket { TrinketGrams, Width }
 
 pub const longest = 100_000
@@ -18,8 +19,14 @@ pub type Positive = Int where it >= 1
 
 pub data Settings { gap: Gap, grams_per_metre: GramsPerMetre }
 
-// All that hangs from one thread. However it turns, it stays within `reach` of that thread.
-pub data Load { milligrams: Positive, reach: Positive }
+// All that hangs from one thread. As it turns, it gets as far as `radius` from that thread. `reach`
+// is the sheet's figure for that, which is rounded up at each trinket and arm.
+pub type Load {
+  pub readonly milligrams: Positive,
+  pub readonly reach: Positive,
+  pub readonly radius: Distance,
+}
+  claim @radius.value().is_at_most(fraction(@reach, 1))
 
 // An exact share of a rod's length, from its left end.
 pub data Pivot { numerator: Int, denominator: Int } where 0 < numerator < denominator
@@ -29,8 +36,9 @@ pub data Rod { length: Length, pivot: Pivot, loaded: Load }
 
 pub fn Load.of_trinket(grams: TrinketGrams, width: Width) -> Load {
   claim result.milligrams == 1000 * grams and width <= 2 * result.reach <= width + 1
+  claim result.radius.value() == fraction(width, 2)
 
-  Load { milligrams: 1000 * grams, reach: width.ceil_div(2) }
+  Load { milligrams: 1000 * grams, reach: width.ceil_div(2), radius: Distance(width, 2) }
 }
 
 // The rules for a rod, in terms of the loads at its ends.
@@ -43,6 +51,16 @@ pub spec fn is_right_for(rod: Rod, left: Load, right: Load, settings: Settings) 
     and length >= left.reach + settings.gap + right.reach
     and loaded.milligrams == left.milligrams + settings.grams_per_metre * length + right.milligrams
     and loaded.reach == max(to_left + left.reach, to_right + right.reach)
+    and is_radius(loaded.radius, length, pivot, left, right)
+}
+
+// True if this is the greater, of a rod's two ends, of the distance from the pivot plus that load's
+// radius.
+spec fn is_radius(radius: Distance, length: Int, pivot: Pivot, left: Load, right: Load) -> Bool {
+  Pivot { numerator, denominator } = pivot
+  by_left = fraction(length * numerator, denominator).plus(left.radius.value())
+  by_right = fraction(length * (denominator - numerator), denominator).plus(right.radius.value())
+  radius.value() == if by_left.is_at_most(by_right) { by_right } else { by_left }
 }
 
 // The distances are in equal parts of the rod, whose middle is half their difference from the
@@ -85,8 +103,18 @@ pub fn fit(left: Load, right: Load, settings: Settings) -> Rod? {
     length - pivot.distance(length, :floor) + right.reach,
   )
 
+  radius = loaded_radius(length, pivot, left, right)
   milligrams = left.milligrams + settings.grams_per_metre * length + right.milligrams
-  Rod { length, pivot, loaded: Load { milligrams, reach } }
+  Rod { length, pivot, loaded: Load { milligrams, reach, radius } }
+}
+
+fn loaded_radius(length: Length, pivot: Pivot, left: Load, right: Load) -> Distance {
+  claim is_radius(result, length, pivot, left, right)
+
+  Pivot { numerator, denominator } = pivot
+  by_left = Distance(length * numerator, denominator).plus(left.radius)
+  by_right = Distance(length * (denominator - numerator), denominator).plus(right.radius)
+  if by_left.is_at_most(by_right) { by_right } else { by_left }
 }
 
 // Any rod that's longer than one with room for a knot has room too, so this can search by halving.

@@ -3,14 +3,29 @@ import ./plain
 
 const weightless = Settings { gap: 10, grams_per_metre: 0 }
 
+fn load(milligrams: Positive, reach: Positive) -> Load {
+  Load { milligrams, reach, radius: Distance(reach, 1) }
+}
+
+fn Load.has_radius(self, exact: Distance) -> Bool {
+  @radius.is_at_most(exact) and exact.is_at_most(@radius)
+}
+
 test "the rod's own weight moves the pivot toward its middle" {
   (cork, cone) = (Load.of_trinket(9, 40), Load.of_trinket(22, 60))
   expect fit(cork, cone, weightless)?.pivot == Pivot { numerator: 22, denominator: 31 }
-  expect fit(cork, cone, Settings { gap: 10, grams_per_metre: 25 }) == Rod {
-    length: 60,
-    pivot: Pivot { numerator: 7, denominator: 10 },
-    loaded: Load { milligrams: 32_500, reach: 62 },
-  }
+  rod = fit(cork, cone, Settings { gap: 10, grams_per_metre: 25 }) else panic("no rod fits")
+  expect rod.length == 60 and rod.pivot == Pivot { numerator: 7, denominator: 10 }
+  expect rod.loaded.milligrams == 32_500 and rod.loaded.reach == 62
+}
+
+test "a radius isn't rounded, whichever end it goes by" {
+  (light, heavy) = (Load.of_trinket(1, 41), Load.of_trinket(2, 41))
+  (left, right) = each((light, heavy), (heavy, light))
+  rod = fit(left, right, weightless) else panic("no rod fits")
+
+  // That's two thirds of 52 mm, and half of 41.
+  expect rod.loaded.reach == 56 and rod.loaded.has_radius(Distance(331, 6))
 }
 
 test "each odd width is rounded up by itself" {
@@ -27,8 +42,8 @@ test "a rod may be 100000 mm and no more, for the knot or for the loads" {
   bead = Load.of_trinket(1, 30)
   expect fit(bead, Load.of_trinket(19_999, 30), weightless)?.length == 100_000
   expect fit(bead, Load.of_trinket(20_000, 30), weightless) is none
-  expect fit(bead, Load { milligrams: 1000, reach: 99_975 }, weightless)?.length == 100_000
-  expect fit(bead, Load { milligrams: 1000, reach: 99_976 }, weightless) is none
+  expect fit(bead, load(1000, 99_975), weightless)?.length == 100_000
+  expect fit(bead, load(1000, 99_976), weightless) is none
 }
 
 test "a mark that's exactly between two tenths is rounded to the even one" {
@@ -43,8 +58,8 @@ fn any_scale(edit rng: random.Rng, most: Int) -> Int {
 
 test "the length is the first that fits, for loads and rods of any scale" (seed: u64) {
   var rng = random.new(seed)
-  left = Load { milligrams: any_scale(edit rng, 1 << 40), reach: any_scale(edit rng, 70_000) }
-  right = Load { milligrams: any_scale(edit rng, 1 << 40), reach: any_scale(edit rng, 70_000) }
+  left = load(any_scale(edit rng, 1 << 40), any_scale(edit rng, 70_000))
+  right = load(any_scale(edit rng, 1 << 40), any_scale(edit rng, 70_000))
   (gap, grams_per_metre) = (any_scale(edit rng, 1001) - 1, any_scale(edit rng, 1001) - 1)
   clear = left.reach + gap + right.reach
   expect fit(left, right, Settings { gap, grams_per_metre }).map(rod => Int(rod.length))
