@@ -1,5 +1,7 @@
 // Slow and obvious versions for the tests to compare with. They call none of the program's code.
 
+import big
+
 pub type UpToAKilogram = Int where 1 <= it <= 1000
 pub type SmallGroup = List<UpToAKilogram> where 2 <= it.size <= 12
 
@@ -97,37 +99,71 @@ fn branch(trinkets: [(Text, Int)], margin: Str) -> Text {
     + "{margin}└─{branch(right, "{margin}  ")}"
 }
 
-// Tries each length in turn, from `clear`, until the pivot is 5 mm from both ends. The loads are in
-// milligrams.
-pub fn least_length(clear: Int, left: Int, right: Int, grams_per_metre: Int) -> Int? {
-  for length in clear..=100_000 {
-    rod = grams_per_metre * length
-    (twice_moment, twice_weight) = (2 * right * length + rod * length, 2 * (left + rod + right))
-    if 5 * twice_weight <= twice_moment <= (length - 5) * twice_weight { return length }
+// True if the pivot is 5 mm from both ends. The loads are in milligrams.
+fn can_tie(length: Int, left: Int, right: Int, grams_per_metre: Int) -> Bool {
+  rod = grams_per_metre * length
+  (twice_moment, twice_weight) = (2 * right * length + rod * length, 2 * (left + rod + right))
+  5 * twice_weight <= twice_moment <= (length - 5) * twice_weight
+}
+
+// Tries each length in turn, from `clear`, until it can be tied, and rounds that to the nearest
+// step. From there it goes up in steps, until the rod can be tied and is at least `safe`.
+pub fn cut_length(
+  clear: Int,
+  safe: Int,
+  left: Int,
+  right: Int,
+  grams_per_metre: Int,
+  step: Int,
+) -> Int? {
+  var length = clear
+  while not can_tie(length, left, right, grams_per_metre) {
+    if length > 100_000 + step { return none }
+    length += 1
   }
 
-  none
+  over = length % step
+  length += if 2 * over >= step { step - over } else { -over }
+  while length < safe or not can_tie(length, left, right, grams_per_metre) { length += step }
+  if length <= 100_000 { length } else { none }
 }
 
 // Returns the whole build sheet for two or more trinkets that are given by name, weight and width,
 // or none if an arm would be too long.
-pub fn sheet(trinkets: [(Text, Int, Int)], gap: Int, grams_per_metre: Int) -> Text? {
+pub fn sheet(trinkets: [(Text, Int, Int)], gap: Int, grams_per_metre: Int, step: Int) -> Text? {
   var arms = List<Text>()
-  top = try build(edit arms, trinkets, gap, grams_per_metre)
+  top = try build(edit arms, trinkets, gap, grams_per_metre, step)
   "{arms.join("")}Rod: {top.rod_length} mm. Turning circle: {2 * top.reach} mm.\n"
 }
 
-data Built { label: Text, milligrams: Int, reach: Int, rod_length: Int }
+// A load can really swing `swing / unit` millimetres from its thread.
+data Built {
+  label: Text,
+  milligrams: Int,
+  reach: Int,
+  rod_length: Int,
+  swing: big.Integer,
+  unit: big.Integer,
+}
 
 fn build(
   edit arms: List<Text>,
   trinkets: [(Text, Int, Int)],
   gap: Int,
   grams_per_metre: Int,
+  step: Int,
 ) -> Built? {
   if trinkets is [(name, grams, width)] {
     label = "{name}: {grams} g, {width} mm"
-    return Built { label, milligrams: grams * 1000, reach: (width + 1) / 2, rod_length: 0 }
+    (swing, unit) = (big.Integer.from_int(width), big.Integer.from_int(2))
+    return Built {
+      label,
+      milligrams: grams * 1000,
+      reach: (width + 1) / 2,
+      rod_length: 0,
+      swing,
+      unit,
+    }
   }
 
   var on_left = List<(Text, Int, Int)>(), on_right = List<(Text, Int, Int)>()
@@ -135,10 +171,14 @@ fn build(
     if goes_left { on_left.push(trinkets[i]) } else { on_right.push(trinkets[i]) }
   }
 
-  left = try build(edit arms, on_left, gap, grams_per_metre)
-  right = try build(edit arms, on_right, gap, grams_per_metre)
+  left = try build(edit arms, on_left, gap, grams_per_metre, step)
+  right = try build(edit arms, on_right, gap, grams_per_metre, step)
   clear = left.reach + right.reach + gap
-  length = try least_length(clear, left.milligrams, right.milligrams, grams_per_metre)
+  unit = left.unit.mul(right.unit)
+  (left_swing, right_swing) = (left.swing.mul(right.unit), right.swing.mul(left.unit))
+  safe =
+    gap + (left_swing.add(right_swing).div_rounded(unit, :ceiling)?.to_int() else panic("too far"))
+  length = try cut_length(clear, safe, left.milligrams, right.milligrams, grams_per_metre, step)
   rod_length = left.rod_length + right.rod_length + length
   milligrams = 1000 * trinkets.sum(trinket => trinket.1) + grams_per_metre * rod_length
 
@@ -156,5 +196,14 @@ fn build(
       + "  left: {left.label}\n  right: {right.label}\n"
   )
 
-  Built { label: "arm {arms.size}", milligrams, reach: farthest.ceil_div(whole), rod_length }
+  by_left = unit.mul_int(moment).add(left_swing.mul_int(whole))
+  by_right = unit.mul_int(length * whole - moment).add(right_swing.mul_int(whole))
+  Built {
+    label: "arm {arms.size}",
+    milligrams,
+    reach: farthest.ceil_div(whole),
+    rod_length,
+    swing: if by_left.compare(by_right) > 0 { by_left } else { by_right },
+    unit: unit.mul_int(whole),
+  }
 }

@@ -14,10 +14,11 @@ const knot_room = 5
 
 pub type Gap = Int where 0 <= it <= 1000
 pub type GramsPerMetre = Int where 0 <= it <= 1000
+pub type Step = Int where 1 <= it <= 1000
 pub type Length = Int where 1 <= it <= longest
 pub type Positive = Int where it >= 1
 
-pub data Settings { gap: Gap, grams_per_metre: GramsPerMetre }
+pub data Settings { gap: Gap, grams_per_metre: GramsPerMetre, step: Step = 1 }
 
 // All that hangs from one thread. As it turns, it gets as far as `radius` from that thread. `reach`
 // is the sheet's figure for that, which is rounded up at each trinket and arm.
@@ -48,10 +49,20 @@ pub spec fn is_right_for(rod: Rod, left: Load, right: Load, settings: Settings) 
   to_right = (length * (pivot.denominator - pivot.numerator)).ceil_div(pivot.denominator)
   balances(length, pivot, left, right, settings)
     and is_clear_of_ends(length, pivot)
-    and length >= left.reach + settings.gap + right.reach
+    and suits_loads(length, left, right, settings)
     and loaded.milligrams == left.milligrams + settings.grams_per_metre * length + right.milligrams
     and loaded.reach == max(to_left + left.reach, to_right + right.reach)
     and is_radius(loaded.radius, length, pivot, left, right)
+}
+
+// A length is a whole number of steps. That may be less than half a step short of the loads'
+// reaches and the gap, but it's never short of their radii and the gap.
+spec fn suits_loads(length: Int, left: Load, right: Load, settings: Settings) -> Bool {
+  length % settings.step == 0
+    and 2 * (left.reach + settings.gap + right.reach - length) < settings.step
+    and left.radius.value()
+      .plus(right.radius.value())
+      .is_at_most(fraction(length - settings.gap, 1))
 }
 
 // True if this is the greater, of a rod's two ends, of the distance from the pivot plus that load's
@@ -118,16 +129,19 @@ fn loaded_radius(length: Length, pivot: Pivot, left: Load, right: Load) -> Dista
 }
 
 // Any rod that's longer than one with room for a knot has room too, so this can search by halving.
+// A length that the knot decides always goes up to a step, since a shorter one has no room.
 fn least_length(left: Load, right: Load, settings: Settings) -> Length? {
   claim if result is some(length) {
-    length >= left.reach + settings.gap + right.reach and leaves_room(length, left, right, settings)
+    suits_loads(length, left, right, settings) and leaves_room(length, left, right, settings)
   }
 
-  claim every other in left.reach + settings.gap + right.reach..=longest {
-    if leaves_room(other, left, right, settings) { result is some(length) and length <= other }
+  claim every other in 1..=longest {
+    if suits_loads(other, left, right, settings) and leaves_room(other, left, right, settings) {
+      result is some(length) and length <= other
+    }
   }
 
-  clear = try Length.of(left.reach + settings.gap + right.reach)
+  clear = try Length.of(length_for_loads(left, right, settings))
   extra = (longest + 1 - clear).partition_point(
     more => not has_room_for_knot(clear + more, left, right, settings)
   )
@@ -136,7 +150,21 @@ fn least_length(left: Load, right: Load, settings: Settings) -> Length? {
     longer_leaves_room(other, clear + extra - 1, left, right, settings)
   }
 
-  Length.of(clear + extra)
+  Length.of((clear + extra).round_up(settings.step))
+}
+
+// Rounds the loads' reaches and the gap to the nearest step, or to the next one up if the loads
+// would then come closer than the gap.
+fn length_for_loads(left: Load, right: Load, settings: Settings) -> Int {
+  claim result >= 1 and suits_loads(result, left, right, settings)
+  claim every other in 1..result { not suits_loads(other, left, right, settings) }
+
+  Settings { gap, step, .. } = settings
+  unrounded = left.reach + gap + right.reach
+  nearest = (unrounded + step / 2) / step * step
+  is_safe = nearest >= unrounded
+    or (nearest > gap and left.radius.plus(right.radius).is_at_most(Distance(nearest - gap, 1)))
+  if is_safe { nearest } else { nearest + step }
 }
 
 fn has_room_for_knot(length: Length, left: Load, right: Load, settings: Settings) -> Bool {

@@ -52,6 +52,52 @@ test "a mark that's exactly between two tenths is rounded to the even one" {
   expect fit(light, heavy, Settings { ..weightless, gap: 3 })?.mark_in_tenths() == 172
 }
 
+fn cut_for(left: Load, right: Load, step: Step) -> Int? {
+  fit(left, right, Settings { ..weightless, step }).map(rod => Int(rod.length))
+}
+
+fn cut_for_widths(left: Width, right: Width, step: Step) -> Int? {
+  cut_for(Load.of_trinket(5, left), Load.of_trinket(5, right), step)
+}
+
+test "a length goes to the nearest step, and up from halfway" {
+  expect cut_for_widths(86, 88, 10) == 100
+  expect cut_for_widths(30, 60, 10) == 60
+  expect cut_for_widths(40, 60, 10) == 60
+
+  // 51 mm is halfway, so it goes up even though 50 would keep the gap.
+  expect cut_for_widths(35, 45, 2) == 52
+}
+
+test "a length goes down just when the loads still keep the gap" {
+  expect cut_for_widths(35, 45, 1) == 51
+  expect cut_for_widths(35, 45, 10) == 50
+  expect cut_for_widths(36, 45, 10) == 60
+  expect cut_for_widths(42, 42, 10) == 60
+}
+
+test "a length doesn't go down to leave no room for a knot, or no rod" {
+  (bead, key) = (Load.of_trinket(3, 12), Load.of_trinket(28, 12))
+  expect cut_for(bead, key, 1) == 52
+  expect cut_for(bead, key, 10) == 60 and cut_for(key, bead, 10) == 60
+  expect cut_for_widths(40, 60, 1000) == 1000
+
+  // Here the loads decide the 51 mm and would fit in 50, but the knot wouldn't.
+  expect cut_for(Load.of_trinket(10, 35), Load.of_trinket(91, 45), 1) == 51
+  expect cut_for(Load.of_trinket(10, 35), Load.of_trinket(91, 45), 10) == 60
+}
+
+test "the limit goes by the rod as it's cut" {
+  (bead, anvil) = (Load.of_trinket(1, 30), Load.of_trinket(19_999, 30))
+  expect cut_for(bead, anvil, 1000) == 100_000
+  expect cut_for(bead, anvil, 60) is none
+
+  wide = Load { milligrams: 1000, reach: 99_976, radius: Distance(99_975, 1) }
+  expect cut_for(bead, wide, 1) is none
+  expect cut_for(bead, wide, 10) == 100_000
+  expect cut_for(bead, load(1000, 99_976), 10) is none
+}
+
 fn any_scale(edit rng: random.Rng, most: Int) -> Int {
   rng.between(1, most >> rng.below(most.bit_width()))
 }
@@ -62,6 +108,8 @@ test "the length is the first that fits, for loads and rods of any scale" (seed:
   right = load(any_scale(edit rng, 1 << 40), any_scale(edit rng, 70_000))
   (gap, grams_per_metre) = (any_scale(edit rng, 1001) - 1, any_scale(edit rng, 1001) - 1)
   clear = left.reach + gap + right.reach
-  expect fit(left, right, Settings { gap, grams_per_metre }).map(rod => Int(rod.length))
-    == plain.least_length(clear, left.milligrams, right.milligrams, grams_per_metre)
+  for step in [1, any_scale(edit rng, 1000)] {
+    expect fit(left, right, Settings { gap, grams_per_metre, step }).map(rod => Int(rod.length))
+      == plain.cut_length(clear, clear, left.milligrams, right.milligrams, grams_per_metre, step)
+  }
 }

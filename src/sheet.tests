@@ -45,6 +45,25 @@ test "an arm that's too long leaves no sheet, even if it's the last" {
   expect sheet_of(List.filled(32, sail), settings) is none
 }
 
+test "an arm goes down to a step when its loads' thirds of a millimetre just fit" {
+  trinkets: List<(Text, Int, Int)> = [("a", 1, 30), ("b", 5, 30), ("c", 2, 30), ("d", 4, 30)]
+
+  // The last arm's loads reach 49 and 42 mm, but their radii are 48 1/3 and 41 2/3.
+  expect sheet_of(trinkets, Settings { gap: 10, grams_per_metre: 0, step: 10 }) == """
+    Arm 1: cut 40 mm, mark 33.3 mm (5/6), weighs 6.000 g
+      left: a: 1 g, 30 mm
+      right: b: 5 g, 30 mm
+    Arm 2: cut 40 mm, mark 26.7 mm (2/3), weighs 6.000 g
+      left: c: 2 g, 30 mm
+      right: d: 4 g, 30 mm
+    Arm 3: cut 100 mm, mark 50.0 mm (1/2), weighs 12.000 g
+      left: arm 1
+      right: arm 2
+    Rod: 180 mm. Turning circle: 198 mm.
+
+    """
+}
+
 type DrawerSize = Int where 2 <= it <= 40
 
 test "the sheet is the plain version's" (
@@ -57,6 +76,10 @@ test "the sheet is the plain version's" (
   widest = 10.pow(rng.between(0, 4))
   weights = shapes.weights(shape, size, seed)
   trinkets = List.filled_by(size, i => ("n°{i}", weights[i], rng.between(1, widest)))
-  expect sheet_of(trinkets, settings)
-    == plain.sheet(trinkets, settings.gap, settings.grams_per_metre)
+
+  // Small steps are the likeliest to round a length down.
+  for step in [1, rng.between(2, 10), settings.step] {
+    expect sheet_of(trinkets, Settings { ..settings, step })
+      == plain.sheet(trinkets, settings.gap, settings.grams_per_metre, step)
+  }
 }
