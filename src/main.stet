@@ -1,4 +1,4 @@
-// mobile [--build [--width MM] [--gap MM] [--rod GRAMS]] [DRAWER]
+// mobile [--build [--width MM] [--gap MM] [--rod GRAMS] [--step MM]] [DRAWER]
 //
 // Reads a drawer of weighed trinkets, and prints a plan for hanging them all as a balanced mobile,
 // or a sheet to build it from.
@@ -19,12 +19,17 @@ data Options {
   width: Width?,            // the width of any trinket whose line has none
   gap: rod.Gap?,            // the room between an arm's two loads (default: 10)
   rod: rod.GramsPerMetre?,  // what a metre of rod weighs (default: 0)
+  step: rod.Step?,          // cut every rod to a multiple of this (default: 1)
 }
-  where build or (width is none and gap is none and rod is none),
-    "--width, --gap and --rod need --build"
+  where build or (width is none and gap is none and rod is none and step is none),
+    "--width, --gap, --rod and --step need --build"
 
 Options is cli.Cli {
-  file as "DRAWER", width as "--width MM", gap as "--gap MM", rod as "--rod GRAMS"
+  file as "DRAWER",
+  width as "--width MM",
+  gap as "--gap MM",
+  rod as "--rod GRAMS",
+  step as "--step MM"
 }
 
 fn read_drawer(path: Path?) -> List<u8> {
@@ -74,7 +79,12 @@ fn main() -> u8 {
   }
 
   if options.build and parsed.trinkets.size > 1 {
-    settings = rod.Settings { gap: options.gap else 10, grams_per_metre: options.rod else 0 }
+    settings = rod.Settings {
+      gap: options.gap else 10,
+      grams_per_metre: options.rod else 0,
+      step: options.step else 1,
+    }
+
     print_sheet(parsed, settings) catch e {
       return match e {
         sheet.ArmTooLong(_) => io.report(1, "mobile: an arm would be over {rod.longest} mm long")

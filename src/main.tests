@@ -137,6 +137,8 @@ test "a build sheet, with a width for the trinket that gives none" with scenario
   with_tool(() => {
     expect run_command("--build --width 50 --rod 25", input: input)
       == CommandResult { stdout: expected }
+    expect run_command("--build --width 50 --rod 25 --step 1", input: input)
+      == CommandResult { stdout: expected }
   })
 }
 
@@ -211,6 +213,80 @@ test "a longer one gets a message and no sheet" with scenarios {
   })
 }
 
+test "a sheet goes by its rods as they're cut to a step" with scenarios {
+  input = "cork: 9 g, 40 mm\npine cone: 22 g, 60 mm\ngoat bell: 41\n"
+  expected = """
+    Arm 1: cut 60 mm, mark 42.0 mm (7/10), weighs 32.500 g
+      left: cork: 9 g, 40 mm
+      right: pine cone: 22 g, 60 mm
+    Arm 2: cut 100 mm, mark 55.6 mm (169/304), weighs 76.000 g
+      left: arm 1
+      right: goat bell: 41 g, 50 mm
+    Rod: 160 mm. Turning circle: 236 mm.
+
+    """
+  with_tool(() => {
+    expect run_command("--build --width 50 --rod 25 --step 10", input: input)
+      == CommandResult { stdout: expected }
+  })
+}
+
+test "a length that's halfway between steps goes up" with scenarios {
+  input = "cork: 9 g, 30 mm\npine cone: 22 g, 60 mm\n"
+  expected = """
+    Arm 1: cut 60 mm, mark 42.6 mm (22/31), weighs 31.000 g
+      left: cork: 9 g, 30 mm
+      right: pine cone: 22 g, 60 mm
+    Rod: 60 mm. Turning circle: 116 mm.
+
+    """
+  with_tool(() => {
+    expect run_command("--build --step 10", input: input) == CommandResult { stdout: expected }
+  })
+}
+
+test "the arms above a rounded one go by its new reach" with scenarios {
+  input = "limpet: 6 g, 36 mm\nmussel: 11 g, 56 mm\nwhelk: 27 g, 20 mm\nhag stone: 48 g, 44 mm\n"
+  expected = """
+    Arm 1: cut 75 mm, mark 46.9 mm (5/8), weighs 20.000 g
+      left: limpet: 6 g, 36 mm
+      right: mussel: 11 g, 56 mm
+    Arm 2: cut 100 mm, mark 56.9 mm (29/51), weighs 51.000 g
+      left: arm 1
+      right: whelk: 27 g, 20 mm
+    Arm 3: cut 175 mm, mark 85.0 mm (103/212), weighs 106.000 g
+      left: arm 2
+      right: hag stone: 48 g, 44 mm
+    Rod: 350 mm. Turning circle: 416 mm.
+
+    """
+  with_tool(() => {
+    expect run_command("--build --gap 20 --rod 40 --step 25", input: input)
+      == CommandResult { stdout: expected }
+  })
+}
+
+test "the nearest step isn't used if the loads would come closer than the gap" with scenarios {
+  input = "cork: 9 g, 42 mm\nleaf: 11 g, 42 mm\n"
+  expected = """
+    Arm 1: cut 60 mm, mark 33.0 mm (11/20), weighs 20.000 g
+      left: cork: 9 g, 42 mm
+      right: leaf: 11 g, 42 mm
+    Rod: 60 mm. Turning circle: 108 mm.
+
+    """
+  with_tool(() => {
+    expect run_command("--build --step 10", input: input) == CommandResult { stdout: expected }
+  })
+}
+
+test "an arm that's rounded to over 100000 mm gets a message and no sheet" with scenarios {
+  with_tool(() => {
+    expect run_command("--build --width 30 --step 60", input: "bead: 1\nanvil: 19999\n")
+      == CommandResult { exit_code: 1, stderr: "mobile: an arm would be over 100000 mm long\n" }
+  })
+}
+
 const no_width =
   "the trinket has no width; end its line with one, as in `cork: 9 g, 40 mm`, or use --width"
 
@@ -228,6 +304,7 @@ test "a lone trinket needs a width too, and gets the plain plan" with scenarios 
   with_tool(() => {
     expect run_command("--build", input: "cork: 9 g, 40 mm\n") == alone
     expect run_command("--build --width 40", input: "cork: 9\n") == alone
+    expect run_command("--build --step 10", input: "cork: 9 g, 40 mm\n") == alone
     expect run_command("--build", input: "cork: 9\n") == refusal(1, no_width)
   })
 }
@@ -237,6 +314,7 @@ test "an option may be at either of its limits, but only with --build" with scen
   with_tool(() => {
     for option in [
       "--width 1", "--width 10000", "--gap 0", "--gap 10", "--gap 1000", "--rod 0", "--rod 1000",
+      "--step 1", "--step 10", "--step 1000",
     ] {
       expect run_command("--build {option}", input: input).exit_code == 0
       refused = run_command(option, input: input)
@@ -259,10 +337,15 @@ test "a bad value for an option is a wrong command line" with scenarios {
     "--rod -1",
     "--rod 1001",
     "--rod 2.5",
+    "--step 0",
+    "--step 1001",
+    "--step 2.5",
+    "--step",
   )
   with_tool(() => {
     refused = run_command("pair.txt --build {option}")
     expect refused.exit_code == 2 and refused.stdout == ""
+    expect refused.stderr.contains(option.cut(' ').0.cut('=').0)
   })
 }
 
