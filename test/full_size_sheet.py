@@ -1,6 +1,7 @@
 #!/usr/bin/env python3
 # Has the built program, $PROGRAM, make build sheets for two thousand trinkets, and builds each one
 # from its text, in exact fractions. The tree has to be the one that the plain plan prints.
+import bisect
 import math
 import os
 import random
@@ -36,21 +37,33 @@ def trinket_load(name, grams, width):
     return Load(grams, Fraction(width, 2), math.ceil(width / 2), [f"{name}: {grams} g"])
 
 
-def fits(length, left, right, gap, rod):
+def can_tie(length, left, right, rod):
     own = Fraction(rod * length, 1000)
     pivot = (right.grams * length + own * length / 2) / (left.grams + own + right.grams)
-    return length >= left.reach + gap + right.reach and 5 <= pivot <= length - 5
+    return 5 <= pivot <= length - 5
 
 
-def check(title, drawer, gap, rod):
+# Returns the length before it's rounded, and the one to cut.
+def lengths(left, right, gap, rod, step):
+    clear = range(left.reach + gap + right.reach, 200_000)
+    least = clear[bisect.bisect(clear, False, key=lambda mm: can_tie(mm, left, right, rod))]
+    nearest = step * math.floor(Fraction(least, step) + Fraction(1, 2))
+    is_safe = nearest - left.radius - right.radius >= gap and can_tie(nearest, left, right, rod)
+    return least, nearest if is_safe else nearest + step
+
+
+# Returns how many arms were rounded down.
+def check(title, drawer, gap, rod, step=None):
     print(title)
-    result = run(["--build", "--gap", str(gap), "--rod", str(rod)], drawer)
+    options = ["--build", "--gap", str(gap), "--rod", str(rod)]
+    result = run(options + (["--step", str(step)] if step else []), drawer)
+    step = step or 1
     assert (result.returncode, result.stderr) == (0, ""), result.stderr
     *lines, last = result.stdout.splitlines()
 
     # Hanging a load takes it off the bench, so it can't be hung twice, or before it's made.
     bench = {f"{name}: {g} g, {mm} mm": trinket_load(name, g, mm) for name, g, mm in drawer}
-    total_length = 0
+    total_length = rounded_down = 0
     for at in range(0, len(lines), 3):
         line, left_line, right_line = lines[at : at + 3]
         number, length, mark, share, weighs = ARM.fullmatch(line).groups()
@@ -65,12 +78,13 @@ def check(title, drawer, gap, rod):
         assert length - left.radius - right.radius >= gap, line
         assert left.grams * to_left == right.grams * to_right + own * (to_right - to_left) / 2, line
         assert min(to_left, to_right) >= 5 and length <= 100_000, line
-        assert fits(length, left, right, gap, rod), line
-        assert not fits(length - 1, left, right, gap, rod), line
+        unrounded, expected = lengths(left, right, gap, rod, step)
+        assert length == expected and length % step == 0, line
         assert str(Fraction(share)) == share and Fraction(mark) == round(to_left, 1), line
         assert Fraction(weighs) == left.grams + own + right.grams, line
 
         total_length += length
+        rounded_down += length < unrounded
         bench[f"arm {number}"] = Load(
             Fraction(weighs),
             max(to_left + left.radius, to_right + right.radius),
@@ -81,11 +95,12 @@ def check(title, drawer, gap, rod):
     [top] = bench.values()
     assert top.tree == plain_tree(drawer), title
     assert last == f"Rod: {total_length} mm. Turning circle: {2 * top.reach} mm.", last
+    return rounded_down
 
 
-def check_refused(title, drawer):
+def check_refused(title, drawer, *options):
     print(title)
-    result = run(["--build"], drawer)
+    result = run(["--build", *options], drawer)
     assert (result.returncode, result.stdout) == (1, "") and "100000" in result.stderr, title
 
 
@@ -112,3 +127,15 @@ check("no even split", drawer_of(thirds, 1, 30), gap=10, rod=25)
 check("the longest arm", drawer_of([1000] * 2000, 90, 90), gap=10, rod=0)
 check_refused("only the last arm is too long", drawer_of([1000] * 2000, 91, 91))
 check_refused("the widest trinkets", drawer_of(between(1, 1000), 10_000, 10_000))
+
+for step in 3, 10, 25:
+    drawer = drawer_of(between(200, 1000), 1, 30)
+    assert check(f"steps of {step} mm", drawer, gap=10, rod=25, step=step) > 0
+check("steps on the heaviest rod", drawer_of(between(1, 5), 1, 30), gap=3, rod=1000, step=7)
+check("steps at the heaviest weight", drawer_of(between(50_000, 100_000), 1, 30), 10, 999, step=10)
+check("steps with no even split", drawer_of(thirds, 1, 30), gap=10, rod=25, step=10)
+
+# These arms are all multiples of 50 mm already.
+check("the longest arm, in steps", drawer_of([1000] * 2000, 90, 90), gap=10, rod=0, step=50)
+check_refused("steps that make an arm too long", drawer_of([1000] * 2000, 90, 90), "--step", "7")
+check_refused("the largest step", drawer_of(between(1, 1000), 1, 30), "--step", "1000")
