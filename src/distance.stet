@@ -5,7 +5,7 @@ import big
 
 // It needn't be in lowest terms.
 pub type Distance { pub readonly numerator: big.Integer, pub readonly denominator: big.Integer }
-  claim @numerator.value() >= 0 and @denominator.value() > 0
+  claim @numerator.value() > 0 and @denominator.value() > 0
 
 // The same, for claims to go by.
 pub spec data Fraction { numerator: Int, denominator: Int }
@@ -30,7 +30,7 @@ pub spec fn Fraction.is_at_most(self, other: Fraction) -> Bool {
 }
 
 pub fn Distance.new(numerator: Int, denominator: Int) -> Distance {
-  require numerator >= 0, denominator > 0
+  require numerator > 0, denominator > 0
   claim result.value() == fraction(numerator, denominator)
 
   Distance {
@@ -52,4 +52,15 @@ pub fn Distance.is_at_most(self, other: Distance) -> Bool {
   claim result == @value().is_at_most(other.value())
 
   @numerator.mul(other.denominator).compare(other.numerator.mul(@denominator)) <= 0
+}
+
+// Two distances add up to no more than their whole bounds do.
+pub proof fn sum_is_at_most(a: Fraction, b: Fraction, a_bound: Int, b_bound: Int, bound: Int) {
+  require a.denominator > 0, b.denominator > 0, a_bound + b_bound <= bound
+  require a.is_at_most(fraction(a_bound, 1)), b.is_at_most(fraction(b_bound, 1))
+  claim a.plus(b).is_at_most(fraction(bound, 1))
+
+  mul_monotonic(a.numerator, a_bound * a.denominator, b.denominator)
+  mul_monotonic(b.numerator, b_bound * b.denominator, a.denominator)
+  mul_monotonic(a_bound + b_bound, bound, a.denominator * b.denominator)
 }

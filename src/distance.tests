@@ -5,8 +5,8 @@ test "a third and two thirds make exactly one" {
 
 test "nothing is lost from a sum that outgrows an Int" {
   parts = 1_000_000_000_039
-  var sum = Distance(0, 1)
-  for _ in 0..30 {
+  var sum = Distance(1, 1)
+  for _ in 1..30 {
     sum = sum.plus(Distance(parts - 1, parts)).plus(Distance(1, parts))
   }
 

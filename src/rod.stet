@@ -60,9 +60,11 @@ pub spec fn is_right_for(rod: Rod, left: Load, right: Load, settings: Settings) 
 spec fn suits_loads(length: Int, left: Load, right: Load, settings: Settings) -> Bool {
   length % settings.step == 0
     and 2 * (left.reach + settings.gap + right.reach - length) < settings.step
-    and left.radius.value()
-      .plus(right.radius.value())
-      .is_at_most(fraction(length - settings.gap, 1))
+    and keeps_gap(length, left, right, settings)
+}
+
+spec fn keeps_gap(length: Int, left: Load, right: Load, settings: Settings) -> Bool {
+  left.radius.value().plus(right.radius.value()).is_at_most(fraction(length - settings.gap, 1))
 }
 
 // True if this is the greater, of a rod's two ends, of the distance from the pivot plus that load's
@@ -115,6 +117,7 @@ pub fn fit(left: Load, right: Load, settings: Settings) -> Rod? {
   )
 
   radius = loaded_radius(length, pivot, left, right)
+  proof radius_is_within_reach(radius, reach, length, pivot, left, right)
   milligrams = left.milligrams + settings.grams_per_metre * length + right.milligrams
   Rod { length, pivot, loaded: Load { milligrams, reach, radius } }
 }
@@ -162,6 +165,8 @@ fn length_for_loads(left: Load, right: Load, settings: Settings) -> Int {
   Settings { gap, step, .. } = settings
   unrounded = left.reach + gap + right.reach
   nearest = (unrounded + step / 2) / step * step
+  proof reaches_keep_the_gap(max(nearest, unrounded), left, right, settings)
+  proof reaches_keep_the_gap(nearest + step, left, right, settings)
   is_safe = nearest >= unrounded
     or (nearest > gap and left.radius.plus(right.radius).is_at_most(Distance(nearest - gap, 1)))
   if is_safe { nearest } else { nearest + step }

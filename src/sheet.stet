@@ -3,6 +3,7 @@
 // Any arm may turn out to be too long, so they're all designed before a line is written.
 part proofs/sheet
 
+import ./distance { Fraction, fraction }
 import ./drawer { Widths, all_have_widths }
 import ./mobile
 import ./rod { Load, Rod, Settings }

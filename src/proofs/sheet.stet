@@ -1,5 +1,6 @@
 // Why loads can't collide. This looks at a sheet from above, and goes only by what's cut and hung:
-// the rods' lengths, their pivots and the trinkets' widths. It takes no arm's reach on trust.
+// the rods' lengths, their pivots and the trinkets' widths. It takes no arm's reach or radius on
+// trust.
 //
 // Coordinates are whole numbers, with `scale` of them to a millimetre, and any scale will do.
 part of sheet
@@ -28,17 +29,18 @@ pub proof fn loads_keep_the_gap(
 
   left_load = load_of(arm.left, sheet.arms) else never
   right_load = load_of(arm.right, sheet.arms) else never
-  stays_within_reach(left, arm.left, left_load, sheet.arms, settings, scale)
-  stays_within_reach(right, arm.right, right_load, sheet.arms, settings, scale)
-  mul_monotonic(left_load.reach + settings.gap + right_load.reach, arm.rod.length, scale)
-  stay_apart(
+  stays_within_radius(left, arm.left, left_load, sheet.arms, settings, scale)
+  stays_within_radius(right, arm.right, right_load, sheet.arms, settings, scale)
+  radii_stay_apart(
     left[0],
     left[left.size - 1],
     right[right.size - 1],
     right[0],
-    scale * left_load.reach,
-    scale * settings.gap,
-    scale * right_load.reach,
+    left_load.radius.value(),
+    right_load.radius.value(),
+    arm.rod.length,
+    settings.gap,
+    scale,
   )
 }
 
@@ -74,8 +76,14 @@ spec fn distance_squared(a: Point, b: Point) -> Int { squared(a.x - b.x) + squar
 
 spec fn squared(number: Int) -> Int { number * number }
 
-// So a reach does mean what it should: nothing of a load gets farther from its thread.
-proof fn stays_within_reach(
+spec fn is_within_radius(a: Point, b: Point, radius: Fraction, scale: Int) -> Bool {
+  radius.numerator >= 0
+    and radius.denominator > 0
+    and is_within_fraction(a, b, scale * radius.numerator, radius.denominator)
+}
+
+// So a radius does mean what it should: nothing of a load gets farther from its thread.
+proof fn stays_within_radius(
   points: [Point],
   piece: Piece,
   load: Load,
@@ -85,46 +93,127 @@ proof fn stays_within_reach(
 ) {
   require are_right(arms, settings), load_of(piece, arms) == load, scale >= 1
   require is_trail(points, piece, arms, scale)
-  claim is_within(points[0], points[points.size - 1], scale * load.reach)
+  claim is_within_radius(points[0], points[points.size - 1], load.radius.value(), scale)
   decreases points.size
 
   if points.size < 2 { return }
   (from, to, rest) = (points[0], points[1], points[1..])
-  match piece {
-    :trinket(_, width) => rounded_up(from, to, width, 2, load.reach, scale)
-    :arm(index) => {
-      arm = arms[index]
-      (whole, share) = (arm.rod.pivot.denominator, arm.rod.pivot.numerator)
-      goes_left = is_within_fraction(from, to, scale * arm.rod.length * share, whole)
-        and is_trail(rest, arm.left, arms, scale)
-      (below, distance) = if goes_left {
-        (arm.left, arm.rod.length * share)
-      } else {
-        (arm.right, arm.rod.length * (whole - share))
-      }
-
-      below_load = load_of(below, arms) else never
-      stays_within_reach(rest, below, below_load, arms, settings, scale)
-      rounded_up(from, to, distance, whole, load.reach - below_load.reach, scale)
-      triangle(
-        from,
-        to,
-        points[points.size - 1],
-        scale * (load.reach - below_load.reach),
-        scale * below_load.reach,
-      )
+  if piece is :arm(index) {
+    arm = arms[index]
+    (whole, share) = (arm.rod.pivot.denominator, arm.rod.pivot.numerator)
+    goes_left = is_within_fraction(from, to, scale * arm.rod.length * share, whole)
+      and is_trail(rest, arm.left, arms, scale)
+    (below, along) = if goes_left {
+      (arm.left, fraction(arm.rod.length * share, whole))
+    } else {
+      (arm.right, fraction(arm.rod.length * (whole - share), whole))
     }
+
+    below_load = load_of(below, arms) else never
+    last = points[points.size - 1]
+    stays_within_radius(rest, below, below_load, arms, settings, scale)
+    radii_add_up(from, to, last, along, below_load.radius.value(), scale)
+    within_larger(from, last, along.plus(below_load.radius.value()), load.radius.value(), scale)
   }
 }
 
-proof fn rounded_up(a: Point, b: Point, distance: Int, divisor: Int, bound: Int, scale: Int) {
-  require scale >= 1, divisor >= 1, distance >= 0, distance.ceil_div(divisor) <= bound
-  require is_within_fraction(a, b, scale * distance, divisor)
-  claim is_within(a, b, scale * bound)
+// The next three lemmas clear their denominators by magnifying the picture.
+spec fn magnified(point: Point, times: Int) -> Point {
+  Point { x: times * point.x, y: times * point.y }
+}
 
-  mul_monotonic(distance.ceil_div(divisor), bound, divisor)
-  squares_keep_order(scale * distance, scale * bound * divisor)
-  prove distance_squared(a, b) * squared(divisor) <= squared(scale * bound) * squared(divisor)
+proof fn magnify(a: Point, b: Point, times: Int) {
+  claim distance_squared(magnified(a, times), magnified(b, times))
+    == distance_squared(a, b) * squared(times)
+}
+
+proof fn magnify_radius(a: Point, b: Point, radius: Fraction, scale: Int, more: Int) {
+  require is_within_radius(a, b, radius, scale), scale >= 1, more >= 1
+  claim is_within(
+    magnified(a, radius.denominator * more),
+    magnified(b, radius.denominator * more),
+    scale * radius.numerator * more,
+  )
+
+  magnify(a, b, radius.denominator * more)
+  mul_monotonic(
+    distance_squared(a, b) * squared(radius.denominator),
+    squared(scale * radius.numerator),
+    squared(more),
+  )
+}
+
+proof fn within_larger(a: Point, b: Point, small: Fraction, large: Fraction, scale: Int) {
+  require is_within_radius(a, b, small, scale), scale >= 1
+  require small.is_at_most(large), large.numerator >= 0, large.denominator > 0
+  claim is_within_radius(a, b, large, scale)
+
+  magnify_radius(a, b, small, scale, large.denominator)
+  magnify(a, b, small.denominator * large.denominator)
+  mul_monotonic(small.numerator * large.denominator, large.numerator * small.denominator, scale)
+  squares_keep_order(
+    scale * small.numerator * large.denominator,
+    scale * large.numerator * small.denominator,
+  )
+  prove distance_squared(a, b) * squared(large.denominator) * squared(small.denominator)
+    <= squared(scale * large.numerator) * squared(small.denominator)
+}
+
+proof fn radii_add_up(a: Point, b: Point, c: Point, first: Fraction, second: Fraction, scale: Int) {
+  require is_within_radius(a, b, first, scale), is_within_radius(b, c, second, scale), scale >= 1
+  claim is_within_radius(a, c, first.plus(second), scale)
+
+  times = first.denominator * second.denominator
+  magnify_radius(a, b, first, scale, second.denominator)
+  magnify_radius(b, c, second, scale, first.denominator)
+  triangle(
+    magnified(a, times),
+    magnified(b, times),
+    magnified(c, times),
+    scale * first.numerator * second.denominator,
+    scale * second.numerator * first.denominator,
+  )
+  magnify(a, c, times)
+}
+
+proof fn radii_stay_apart(
+  a: Point,
+  b: Point,
+  c: Point,
+  d: Point,
+  first: Fraction,
+  last: Fraction,
+  length: Int,
+  gap: Int,
+  scale: Int,
+) {
+  require is_within_radius(a, b, first, scale),
+    is_within_radius(d, c, last, scale),
+    scale >= 1,
+    gap >= 0
+  require first.plus(last).is_at_most(fraction(length - gap, 1))
+  require distance_squared(a, d) == squared(scale * length)
+  claim distance_squared(b, c) >= squared(scale * gap)
+
+  times = first.denominator * last.denominator
+  near = scale * first.numerator * last.denominator
+  far = scale * last.numerator * first.denominator
+  magnify_radius(a, b, first, scale, last.denominator)
+  magnify_radius(d, c, last, scale, first.denominator)
+  magnify(a, d, times)
+  magnify(b, c, times)
+  mul_monotonic(first.plus(last).numerator, (length - gap) * times, scale)
+  squares_keep_order(near + scale * gap * times + far, scale * length * times)
+  stay_apart(
+    magnified(a, times),
+    magnified(b, times),
+    magnified(c, times),
+    magnified(d, times),
+    near,
+    scale * gap * times,
+    far,
+  )
+  prove distance_squared(b, c) * squared(times) >= squared(scale * gap) * squared(times)
 }
 
 // The triangle inequality.
