@@ -62,5 +62,4 @@ pub proof fn sum_is_at_most(a: Fraction, b: Fraction, a_bound: Int, b_bound: Int
 
   mul_monotonic(a.numerator, a_bound * a.denominator, b.denominator)
   mul_monotonic(b.numerator, b_bound * b.denominator, a.denominator)
-  mul_monotonic(a_bound + b_bound, bound, a.denominator * b.denominator)
 }

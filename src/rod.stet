@@ -153,7 +153,9 @@ fn least_length(left: Load, right: Load, settings: Settings) -> Length? {
     longer_leaves_room(other, clear + extra - 1, left, right, settings)
   }
 
-  Length.of((clear + extra).round_up(settings.step))
+  length = try Length.of((clear + extra).round_up(settings.step))
+  proof longer_leaves_room(clear + extra, length, left, right, settings)
+  length
 }
 
 // Rounds the loads' reaches and the gap to the nearest step, or to the next one up if the loads

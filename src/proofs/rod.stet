@@ -15,6 +15,7 @@ proof fn longer_leaves_room(short: Int, long: Int, left: Load, right: Load, sett
     leaves_room(long, left, right, settings)
   }
 
+  // A rod needs 5 mm on each side of its knot.
   if 1 <= short <= long and leaves_room(short, left, right, settings) { prove short >= 10 }
 }
 

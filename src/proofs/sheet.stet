@@ -117,7 +117,7 @@ proof fn stays_within_radius(
   }
 }
 
-// The next three lemmas clear their denominators by magnifying the picture.
+// The lemmas about radii clear their denominators by magnifying the picture.
 spec fn magnified(point: Point, times: Int) -> Point {
   Point { x: times * point.x, y: times * point.y }
 }
@@ -150,7 +150,6 @@ proof fn within_larger(a: Point, b: Point, small: Fraction, large: Fraction, sca
 
   magnify_radius(a, b, small, scale, large.denominator)
   magnify(a, b, small.denominator * large.denominator)
-  mul_monotonic(small.numerator * large.denominator, large.numerator * small.denominator, scale)
   squares_keep_order(
     scale * small.numerator * large.denominator,
     scale * large.numerator * small.denominator,
@@ -164,6 +163,8 @@ proof fn radii_add_up(a: Point, b: Point, c: Point, first: Fraction, second: Fra
   claim is_within_radius(a, c, first.plus(second), scale)
 
   times = first.denominator * second.denominator
+
+  // Magnified, both radii are whole numbers.
   magnify_radius(a, b, first, scale, second.denominator)
   magnify_radius(b, c, second, scale, first.denominator)
   triangle(
