@@ -78,14 +78,23 @@ weigh nothing. The last line has the length of all the rods, and twice the top a
 | `--width` | 1 to 10000 mm | The width of any trinket that gives none. Without it, such a line is a mistake |
 | `--gap` | 0 to 1000 mm, default 10 | The room between an arm's two loads |
 | `--rod` | 0 to 1000, default 0 | The rod's weight, in grams per metre |
+| `--step` | 1 to 1000 mm, default 1 | Every rod is cut to a multiple of this |
 
-These three need `--build`. The tree is the plain plan's, so splits go by the trinkets' weights alone.
+These four need `--build`. The tree is the plain plan's, so splits go by the trinkets' weights alone.
 A lone trinket needs a width too, and gets the plain plan.
 
 A trinket's reach is half its width. An arm's is the greater, of its two ends, of the distance from
-the pivot plus that load's reach. Both are rounded up to a whole millimetre. An arm is cut to the least
+the pivot plus that load's reach. Both are rounded up to a whole millimetre. An arm gets the least
 whole length that's at least its loads' reaches plus the gap, and has its exact pivot at least 5 mm
-from both ends, for the knot. If any arm would be over 100000 mm, there's a message and no sheet.
+from both ends, for the knot.
+
+That length is rounded to the nearest multiple of the step, and up from halfway. **If the nearest is
+too short to keep the gap or the knot's 5 mm, the next one up is used.** So most arms go up: with
+`--step 10`, 97 mm becomes 100, and the 52 mm for two 42 mm trinkets becomes 60. An arm only goes down
+when its rounded reaches had room to spare, as when 51 mm becomes 50 for trinkets of 35 and 45 mm.
+
+Everything else goes by the rod as it's cut, including the arms above it. If any would be cut to over
+100000 mm, there's a message and no sheet.
 
 ## How it works
 | File | What it does |
@@ -98,7 +107,8 @@ from both ends, for the knot. If any arm would be over 100000 mm, there's a mess
 | src/mobile.stet | Hangs a group from one arm, and places its pivot |
 | src/drawer.stet, src/quick_line.stet | Read the drawer, and its commonest kind of line quickly |
 | src/plan.stet, src/page.stet | Split down to single trinkets, and draw the tree in sections. From 3,000 trinkets, main does that on all cores |
-| src/rod.stet | Fits the shortest rod to two loads, in whole milligrams and exact fractions |
+| src/rod.stet | Fits a rod to two loads and rounds it to the step, in whole milligrams and exact fractions |
+| src/distance.stet | Adds up exactly how far a load can swing, which decides whether a rod may be rounded down |
 | src/sheet.stet | Splits down to single trinkets as the plan does, fits the rods from the bottom up, and then writes the sheet |
 
 These are for trinkets of up to a kilogram in no particular order, with the plan written to a file on
@@ -111,7 +121,7 @@ of 5 g, or are of a dozen kinds.
 | 50,000 | 7 to 9 ms, or 14 to 21 ms on one core | under 6 MB |
 
 Lines with widths aren't read the quick way, so a plan for 50,000 of those takes about 15 ms. A build
-sheet for 2,000 takes about 4 ms.
+sheet for 2,000 takes 5 to 6 ms, at any step.
 
 A group that can't be split in half needs a whole vector. That takes up to a bit for each gram in the
 group, and time that grows with its weight times the number of different weights. So a large enough
@@ -146,13 +156,15 @@ These hold for every build sheet that `sheet.design` returns. They too stop shor
   That's proved of points on the rods and trinkets themselves, and not just of the reaches.
 - **Every arm balances exactly at its fraction,** counting its own rod and all those below it, and
   its pivot is at least 5 mm from both ends.
+- **Every length to cut is a multiple of the step.**
 - **Every trinket, and every arm but the last, is hung exactly once,** and nothing else is. No arm
   is hung before it's made. A trinket has the width that the drawer kept for it. Reading that width
   from its line is only tested.
 
-For any two loads, `rod.fit` is proved to give the shortest rod that keeps the rules, and to give none
-only if no rod of up to 100000 mm does. A mark is proved to be worked out to the nearest tenth. Overflow
-in a sheet's arithmetic is checked on every call.
+For any two loads, `rod.fit` is proved to give the shortest multiple of the step that keeps the gap and
+the knot's room, and isn't half a step or more short of their reaches plus the gap. At step 1 that's
+the unrounded length. It gives none only if no such rod is 100000 mm or under. A mark is proved to be
+worked out to the nearest tenth. Overflow in a sheet's arithmetic is checked on every call.
 
 The rules for an arm are `is_right_for` in src/mobile.stet, and `Page.add_arm` takes no arm that
 breaks them. Those for a rod are `is_right_for` in src/rod.stet, and the claim about the gap is in
@@ -171,10 +183,10 @@ against, and src/proofs/ has other lemmas. None of those is compiled.
   plan is exactly the one that the plain version in src/plain.tests gives, on twelve shapes of drawer
   and however it's cut into sections.
 - That a sheet has the plain plan's tree, lists its arms in the order of left, right and then the arm,
-  goes by the options that were given, uses the shortest rods, and is refused only for an arm that's
-  too long. Also its text, with the lowest terms, the ties and the totals. Small sheets are compared
-  with the plain version's. test/full_size_sheet.py builds sheets of 2,000 trinkets from their text, in
-  exact fractions, and holds each to two seconds.
+  goes by the options that were given, uses the shortest rods rounded as described above, and is refused
+  only for an arm that's too long. Also its text, with the lowest terms, the ties and the totals. Small
+  sheets are compared with the plain version's. test/full_size_sheet.py builds sheets of 2,000 trinkets
+  from their text, in exact fractions and at several steps, and holds each to two seconds.
 - That two thousand trinkets take under two seconds, and under a megabyte to design and draw, even if
   they can't be split in half, and that up to twelve take under a megabyte whatever they weigh. The
   table's figures were measured by hand.
