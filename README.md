@@ -130,51 +130,49 @@ And 2,000 different trinkets of nearly 100000 g, chosen to have no even split, h
 for a plan or a sheet alike.
 
 ## What's proved
-These hold for the plan of every drawer that's accepted, of any size. They're about the arms and
-trinkets that are handed to src/page.stet to be written, and stop short of the text.
-- **Every trinket hangs exactly once,** and nothing else does. The plan's sections cover the drawer
-  once, and a section can't be finished until each of its trinkets has been drawn.
-- **Every trinket weighs from 1 to 100000 g.** Its type can hold no other weight.
-- **Every arm balances exactly.** The weight given for an end is that of the trinkets that really
-  hang from it, and weight times distance is the same on both sides. That relies on the divisor that
-  reduces the fraction, which is checked on every call. So is that the pivot is between the ends.
+The proofs are about the mobile that's designed from the trinkets and options as they were read, for
+a drawer of any size. **Reading the names, weights, widths and options is only tested, and so is
+printing the plan or sheet.**
+
+Of a drawer that's accepted:
+- **It has a trinket for each colon,** and at least one. A line only becomes a trinket if it has
+  exactly one colon.
+- **Every trinket weighs from 1 to 100000 g,** and the drawer's total is the sum of their weights.
+
+Of a plain plan:
+- **Every trinket hangs exactly once,** and nothing else does.
+- **Every arm balances exactly:** weight times distance is the same on both sides, where a side's
+  weight is that of all the trinkets that hang from it.
 - **Something hangs from both ends of every arm,** and the left is never the heavier.
 - **No arm's trinkets could be split more evenly,** however they were dealt into two sides.
-- **A bit of a vector, long or short, is set just when a subset makes that total,** for all the
-  totals that the search asks about. The trinkets that make a total are always found.
-- **Designing an arm always ends,** with no overflow, bad index or other panic, apart from those
-  checks on the pivot. The proof leaves out running out of memory or stack.
-- **A pivot's percentage is worked out to the nearest tenth.**
+- **Designing an arm always finishes without a crash,** unless memory or stack runs out or a check on
+  its pivot fails. Two things are checked for each arm as the program runs, and aren't proved: that
+  the pivot's fraction was reduced exactly, and that the pivot is between the ends.
 
-A drawer that's accepted is also proved to have at least one trinket, and a total that's the sum of
-their weights and doesn't overflow. It has as many trinkets as its text has colons, and a line only
-becomes a trinket if it has exactly one. When src/quick_line.stet reads a line, it takes just that
-line, and the weight that it returns is the number that's written after the colon.
-
-These hold for every build sheet that `sheet.design` returns. They too stop short of the text.
+Of a build sheet, with each arm tied at its exact fraction and each trinket hung by its middle:
 - **Seen from above, however everything turns, an arm's two loads never come closer than the gap.**
-  That's proved of points on the rods and trinkets themselves, and not just of the reaches.
-- **Every arm balances exactly at its fraction,** counting its own rod and all those below it, and
-  its pivot is at least 5 mm from both ends.
+  That covers every point of their trinkets and rods, taking a rod to have no thickness.
+- **Every arm balances exactly,** counting its own rod and all those below it, and its pivot is at
+  least 5 mm from both ends.
 - **Every length to cut is a multiple of the step.**
-- **Every trinket, and every arm but the last, is hung exactly once,** and nothing else is. No arm
-  is hung before it's made. A trinket has the width that the drawer kept for it. Reading that width
-  from its line is only tested.
+- **Every trinket, with its own width, and every arm but the last, is hung exactly once,** and
+  nothing else is. No arm is hung before it's made.
 
-For any two loads, `rod.fit` is proved to give the shortest multiple of the step that keeps the gap and
-the knot's room, and isn't half a step or more short of their reaches plus the gap. At step 1 that's
-the unrounded length. It gives none only if no such rod is 100000 mm or under. A mark is proved to be
-worked out to the nearest tenth. Overflow in a sheet's arithmetic is checked on every call.
+Those rules don't say that a sheet's rods are as short as described above, or that it's refused only
+for an arm over 100000 mm. Both are proved of fitting one rod to two loads, and only tested of a whole
+sheet. A sheet's arithmetic is checked for overflow as it runs, which would stop the program.
 
-The rules for an arm are `is_right_for` in src/mobile.stet, and `Page.add_arm` takes no arm that
-breaks them. Those for a rod are `is_right_for` in src/rod.stet, and the claim about the gap is in
-src/proofs/sheet.stet. src/subsets.stet and src/bits.stet have the terms that the searches are proved
-against, and src/proofs/ has other lemmas. None of those is compiled.
+A plan's percentages and a sheet's marks are proved to be worked out to the nearest tenth.
+
+To read the claims, start at `is_right_for` in src/mobile.stet for an arm, and in src/rod.stet for a
+rod. The gap's is in src/proofs/sheet.stet. The bit vectors are proved to have just the totals that
+a subset makes, as src/subsets.stet defines them, for all the totals that a search asks about.
 
 ## What's only tested
-- The rest of reading a drawer: the names, the widths, the weights that aren't read the quick way,
-  that a line with no colon is only skipped if it's blank, and that a drawer gets a message and no plan
-  just when it has a mistake.
+- That each trinket gets the name, weight and width on its line, that a line with no colon is only
+  skipped if it's blank, and that a drawer gets a message and no plan just when it has a mistake.
+  src/quick_line.stet is proved to read a weight rightly, but it only takes short, plain lines with no
+  width, and passing its answer on is only tested.
 - That the text shows the arms and trinkets that were designed, with the right names, numbers and
   margins, that a section keeps the lines of the arms above it, and that main prints every section in
   order, on one core or several. test/full_size.py reads plans of 2,000 and 50,000 trinkets back, and
