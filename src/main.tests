@@ -213,6 +213,38 @@ test "a longer one gets a message and no sheet" with scenarios {
   })
 }
 
+fn too_long(loads: Str) -> CommandResult {
+  CommandResult {
+    exit_code: 1,
+    stderr: "mobile: an arm would be over 100000 mm long; it hangs {loads}\n",
+  }
+}
+
+test "the message gives that arm's loads, each by its name or its number of trinkets"
+    with scenarios {
+  with_tool(() => {
+    expect run_command(
+      "--build --width 30",
+      input: "bead: 1\nseed: 2\nanvil: 60000\nmillstone: 70000\n",
+    ) == too_long("2 trinkets (3 g) opposite anvil (60000 g)")
+  })
+}
+
+test "of two arms that are too long, it gives the one that would be made first" with scenarios {
+  with_tool(() => {
+    expect run_command("--build --width 30", input: "seed: 3\nbell: 90002\nanvil: 90003\nbead: 1\n")
+      == too_long("bead (1 g) opposite anvil (90003 g)")
+  })
+}
+
+test "its weights leave out the rods" with scenarios {
+  input = List.filled_by(32, i => "kite {i + 1}: 50\n").join("")
+  with_tool(() => {
+    expect run_command("--build --width 10000 --rod 25 --step 10", input: input)
+      == too_long("16 trinkets (800 g) opposite 16 trinkets (800 g)")
+  })
+}
+
 test "a sheet goes by its rods as they're cut to a step" with scenarios {
   input = "cork: 9 g, 40 mm\npine cone: 22 g, 60 mm\ngoat bell: 41\n"
   expected = """
