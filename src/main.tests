@@ -1,4 +1,5 @@
 // These tests run the real main on a simulated machine.
+import random
 import server/scenarios { CommandResult, run_command, start_command, write_file }
 import ./plain
 import ./shapes
@@ -242,6 +243,34 @@ test "its weights leave out the rods" with scenarios {
   with_tool(() => {
     expect run_command("--build --width 10000 --rod 25 --step 10", input: input)
       == too_long("16 trinkets (800 g) opposite 16 trinkets (800 g)")
+  })
+}
+
+// Beads beside anvils need long rods for their knots, and wide trinkets need them for their reach.
+// So most of these are refused, at an arm of any height, and many have several that are too long.
+test "a sheet is refused for the arm that the plain version stops at" (seed: u64) with scenarios {
+  var rng = random.new(seed)
+  (widest, heavy_in_ten) = (10.pow(rng.between(1, 4)), rng.between(0, 9))
+  trinkets = List.filled_by(rng.between(2, 24), i => {
+    grams = if rng.below(10) < heavy_in_ten {
+      rng.between(90_000, 90_009)
+    } else {
+      rng.between(1, 4)
+    }
+
+    ("n°{i}", grams, rng.between(widest / 2, widest))
+  })
+
+  (gap, per_metre) = (rng.below(1001), rng.below(3) / 2 * rng.below(1001))
+  step = rng.between(1, 10.pow(rng.below(4)))
+  input = trinkets.map(((name, grams, width)) => "{name}: {grams}, {width} mm\n").join("")
+  expected = (CommandResult { stdout: plain.sheet(trinkets, gap, per_metre, step) }) catch arm {
+    too_long(arm.loads)
+  }
+
+  with_tool(() => {
+    expect run_command("--build --gap {gap} --rod {per_metre} --step {step}", input: input)
+      == expected
   })
 }
 

@@ -128,12 +128,19 @@ pub fn cut_length(
   if length <= 100_000 { length } else { none }
 }
 
-// Returns the whole build sheet for two or more trinkets that are given by name, weight and width,
-// or none if an arm would be too long.
-pub fn sheet(trinkets: [(Text, Int, Int)], gap: Int, grams_per_metre: Int, step: Int) -> Text? {
+// What hangs from the first arm that would be too long, in the words of the message.
+pub data TooLong { loads: Text }
+
+// Returns the whole build sheet for two or more trinkets that are given by name, weight and width.
+pub fn sheet(trinkets: [(Text, Int, Int)], gap: Int, grams_per_metre: Int, step: Int) -> Text {
   var arms = List<Text>()
-  top = try build(edit arms, trinkets, gap, grams_per_metre, step)
+  top = build(edit arms, trinkets, gap, grams_per_metre, step)
   "{arms.join("")}Rod: {top.rod_length} mm. Turning circle: {2 * top.reach} mm.\n"
+}
+
+fn load_in_words(trinkets: [(Text, Int, Int)]) -> Text {
+  if trinkets is [(name, grams, _)] { return "{name} ({grams} g)" }
+  "{trinkets.size} trinkets ({trinkets.sum(trinket => trinket.1)} g)"
 }
 
 // A load can really swing `swing / unit` millimetres from its thread.
@@ -152,7 +159,7 @@ fn build(
   gap: Int,
   grams_per_metre: Int,
   step: Int,
-) -> Built? {
+) -> Built {
   if trinkets is [(name, grams, width)] {
     label = "{name}: {grams} g, {width} mm"
     (swing, unit) = (big.Integer.from_int(width), big.Integer.from_int(2))
@@ -171,14 +178,15 @@ fn build(
     if goes_left { on_left.push(trinkets[i]) } else { on_right.push(trinkets[i]) }
   }
 
-  left = try build(edit arms, on_left, gap, grams_per_metre, step)
-  right = try build(edit arms, on_right, gap, grams_per_metre, step)
+  left = build(edit arms, on_left, gap, grams_per_metre, step)
+  right = build(edit arms, on_right, gap, grams_per_metre, step)
   clear = left.reach + right.reach + gap
   unit = left.unit.mul(right.unit)
   (left_swing, right_swing) = (left.swing.mul(right.unit), right.swing.mul(left.unit))
   safe =
     gap + (left_swing.add(right_swing).div_rounded(unit, :ceiling)?.to_int() else panic("too far"))
-  length = try cut_length(clear, safe, left.milligrams, right.milligrams, grams_per_metre, step)
+  length = cut_length(clear, safe, left.milligrams, right.milligrams, grams_per_metre, step)
+    else fail TooLong { loads: "{load_in_words(on_left)} opposite {load_in_words(on_right)}" }
   rod_length = left.rod_length + right.rod_length + length
   milligrams = 1000 * trinkets.sum(trinket => trinket.1) + grams_per_metre * rod_length
 

@@ -79,7 +79,10 @@ test "the sheet is the plain version's" (
 
   // Small steps are the likeliest to round a length down.
   for step in [1, rng.between(2, 10), settings.step] {
-    expect sheet_of(trinkets, Settings { ..settings, step })
-      == plain.sheet(trinkets, settings.gap, settings.grams_per_metre, step)
+    expected: Text? = plain.sheet(trinkets, settings.gap, settings.grams_per_metre, step) catch _ {
+      none
+    }
+
+    expect sheet_of(trinkets, Settings { ..settings, step }) == expected
   }
 }

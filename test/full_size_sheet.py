@@ -1,6 +1,7 @@
 #!/usr/bin/env python3
 # Has the built program, $PROGRAM, make build sheets for two thousand trinkets, and builds each one
-# from its text, in exact fractions. The tree has to be the one that the plain plan prints.
+# from its text, in exact fractions. The tree has to be the one that the plain plan prints, and a
+# refusal has to be for the first arm in that tree that can't be cut.
 import bisect
 import math
 import os
@@ -37,15 +38,27 @@ def trinket_load(name, grams, width):
     return Load(grams, Fraction(width, 2), math.ceil(width / 2), [f"{name}: {grams} g"])
 
 
-def can_tie(length, left, right, rod):
+def balance_point(length, left, right, rod):
     own = Fraction(rod * length, 1000)
-    pivot = (right.grams * length + own * length / 2) / (left.grams + own + right.grams)
-    return 5 <= pivot <= length - 5
+    return (right.grams * length + own * length / 2) / (left.grams + own + right.grams)
+
+
+def can_tie(length, left, right, rod):
+    return 5 <= balance_point(length, left, right, rod) <= length - 5
+
+
+def arm_load(length, to_left, left, right, rod):
+    return Load(
+        left.grams + Fraction(rod * length, 1000) + right.grams,
+        max(to_left + left.radius, length - to_left + right.radius),
+        math.ceil(max(to_left + left.reach, length - to_left + right.reach)),
+        ["┬"] + left.tree + right.tree,
+    )
 
 
 # Returns the length before it's rounded, and the one to cut.
 def lengths(left, right, gap, rod, step):
-    clear = range(left.reach + gap + right.reach, 200_000)
+    clear = range(left.reach + gap + right.reach, 10**10)
     least = clear[bisect.bisect(clear, False, key=lambda mm: can_tie(mm, left, right, rod))]
     nearest = step * math.floor(Fraction(least, step) + Fraction(1, 2))
     is_safe = nearest - left.radius - right.radius >= gap and can_tie(nearest, left, right, rod)
@@ -85,12 +98,7 @@ def check(title, drawer, gap, rod, step=None):
 
         total_length += length
         rounded_down += length < unrounded
-        bench[f"arm {number}"] = Load(
-            Fraction(weighs),
-            max(to_left + left.radius, to_right + right.radius),
-            math.ceil(max(to_left + left.reach, to_right + right.reach)),
-            ["┬"] + left.tree + right.tree,
-        )
+        bench[f"arm {number}"] = arm_load(length, to_left, left, right, rod)
 
     [top] = bench.values()
     assert top.tree == plain_tree(drawer), title
@@ -98,10 +106,32 @@ def check(title, drawer, gap, rod, step=None):
     return rounded_down
 
 
-def check_refused(title, drawer, *options):
+def in_words(load):
+    trinkets = [line.removesuffix(" g").split(": ") for line in load.tree if line != "┬"]
+    what = trinkets[0][0] if len(trinkets) == 1 else f"{len(trinkets)} trinkets"
+    return f"{what} ({sum(int(grams) for _, grams in trinkets)} g)"
+
+
+# Yields the loads of each arm of the plain plan that's too long, in the order that they're made.
+def arms_too_long(tree, bench, gap, rod, step):
+    line = next(tree)
+    if line != "┬":
+        return bench[line]
+    left = yield from arms_too_long(tree, bench, gap, rod, step)
+    right = yield from arms_too_long(tree, bench, gap, rod, step)
+    _, length = lengths(left, right, gap, rod, step)
+    if length > 100_000:
+        yield f"{in_words(left)} opposite {in_words(right)}"
+    return arm_load(length, balance_point(length, left, right, rod), left, right, rod)
+
+
+def check_refused(title, drawer, gap=10, rod=0, step=1):
     print(title)
-    result = run(["--build", *options], drawer)
-    assert (result.returncode, result.stdout) == (1, "") and "100000" in result.stderr, title
+    result = run(["--build", "--gap", str(gap), "--rod", str(rod), "--step", str(step)], drawer)
+    bench = {f"{name}: {g} g": trinket_load(name, g, mm) for name, g, mm in drawer}
+    loads = next(arms_too_long(iter(plain_tree(drawer)), bench, gap, rod, step))
+    message = f"mobile: an arm would be over 100000 mm long; it hangs {loads}\n"
+    assert (result.returncode, result.stdout, result.stderr) == (1, "", message), result.stderr
 
 
 def drawer_of(weights, narrowest, widest):
@@ -137,5 +167,7 @@ check("steps with no even split", drawer_of(thirds, 1, 30), gap=10, rod=25, step
 
 # These arms are all multiples of 50 mm already.
 check("the longest arm, in steps", drawer_of([1000] * 2000, 90, 90), gap=10, rod=0, step=50)
-check_refused("steps that make an arm too long", drawer_of([1000] * 2000, 90, 90), "--step", "7")
-check_refused("the largest step", drawer_of(between(1, 1000), 1, 30), "--step", "1000")
+check_refused("steps that make an arm too long", drawer_of([1000] * 2000, 90, 90), step=7)
+check_refused("the largest step", drawer_of(between(1, 1000), 1, 30), step=1000)
+check_refused("real rods under wide trinkets", drawer_of(between(1, 1000), 100, 300), rod=25)
+check_refused("a bead among anvils", drawer_of([100_000] * 1999 + [1], 1, 30))
