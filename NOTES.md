@@ -29,6 +29,8 @@
 10. Widths never change the plain plan, and a build sheet has the plain plan's tree.
 11. Every length that a sheet tells me to cut is a multiple of the step.
 12. `--step 1` is the same as no `--step`: it rounds nothing, and changes no plan or sheet.
+13. A sheet that's refused as too long names the two loads of an arm in my plain plan that really
+    would be too long.
 
 ## Other rules
 - A trinket of 0 g is refused, since the pivot opposite it would be at the very end of the arm.

@@ -94,7 +94,12 @@ too short to keep the gap or the knot's 5 mm, the next one up is used.** So most
 when its rounded reaches had room to spare, as when 51 mm becomes 50 for trinkets of 35 and 45 mm.
 
 Everything else goes by the rod as it's cut, including the arms above it. If any would be cut to over
-100000 mm, there's a message and no sheet.
+100000 mm, there's a message and no sheet:
+
+    mobile: an arm would be over 100000 mm long; it hangs 2 trinkets (3 g) opposite anvil (60000 g)
+
+That's the first such arm in the order that they'd be made, with its left load first. The weights leave
+out the rods, so you can find the arm in the plain plan.
 
 ## How it works
 | File | What it does |

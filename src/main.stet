@@ -59,12 +59,21 @@ fn print_plan(take parsed: drawer.Drawer) {
   }
 }
 
-fn print_sheet(take parsed: drawer.Drawer, settings: rod.Settings) {
+// Returns the exit code.
+fn print_sheet(take parsed: drawer.Drawer, settings: rod.Settings) -> u8 {
   proved require parsed.trinkets.size >= 2, parsed.grams == weight(parsed.trinkets)
   proved require drawer.all_have_widths(parsed.trinkets, parsed.widths)
 
   drawer.Drawer { names, widths, trinkets, grams } = take parsed
-  print(sheet.design(trinkets, grams, widths, settings).write(names))
+  designed = sheet.design(trinkets, grams, widths, settings) catch arm {
+    return io.report(1, "mobile: {system.unquoted_line(arm.message(names))}")
+  }
+
+  print(designed.write(names)) catch e {
+    return io.report(101, "mobile: the sheet is incomplete: {e}")
+  }
+
+  0
 }
 
 fn print(text: [u8]) { io.with_stdout(add => add(text)) }
@@ -85,15 +94,9 @@ fn main() -> u8 {
       step: options.step else 1,
     }
 
-    print_sheet(parsed, settings) catch e {
-      return match e {
-        sheet.ArmTooLong(_) => io.report(1, "mobile: an arm would be over {rod.longest} mm long")
-        io.Error(reason) => io.report(101, "mobile: the sheet is incomplete: {reason}")
-      }
-    }
-  } else {
-    print_plan(parsed) catch e { return io.report(101, "mobile: the plan is incomplete: {e}") }
+    return print_sheet(parsed, settings)
   }
 
+  print_plan(parsed) catch e { return io.report(101, "mobile: the plan is incomplete: {e}") }
   0
 }

@@ -210,7 +210,7 @@ test "an arm may be 100000 mm long" with scenarios {
 test "a longer one gets a message and no sheet" with scenarios {
   with_tool(() => {
     expect run_command("--build --width 30", input: "a: 1\nb: 1\nanvil: 40001\n")
-      == CommandResult { exit_code: 1, stderr: "mobile: an arm would be over 100000 mm long\n" }
+      == too_long("2 trinkets (2 g) opposite anvil (40001 g)")
   })
 }
 
@@ -344,7 +344,7 @@ test "the nearest step isn't used if the loads would come closer than the gap" w
 test "an arm that's rounded to over 100000 mm gets a message and no sheet" with scenarios {
   with_tool(() => {
     expect run_command("--build --width 30 --step 60", input: "bead: 1\nanvil: 19999\n")
-      == CommandResult { exit_code: 1, stderr: "mobile: an arm would be over 100000 mm long\n" }
+      == too_long("bead (1 g) opposite anvil (19999 g)")
   })
 }
 

@@ -16,7 +16,8 @@ data Arm { left: Piece, right: Piece, rod: Rod }
 
 pub type Sheet { arms: List<Arm> } where arms.size > 0
 
-pub data ArmTooLong {}
+// The trinkets that would hang from each end of the first arm that no rod fits.
+pub type ArmTooLong { left: List<Trinket>, right: List<Trinket> }
 
 pub fn design(
   take trinkets: List<Trinket>,
@@ -109,7 +110,8 @@ fn add_branch(
     add_branch(edit arms, edit group[..split.cut], split.left.grams, widths, settings)
   (right, right_load) =
     add_branch(edit arms, edit group[split.cut..], split.right.grams, widths, settings)
-  fitted = rod.fit(left_load, right_load, settings) else fail ArmTooLong {}
+  fitted = rod.fit(left_load, right_load, settings)
+    else fail ArmTooLong { left: group[..split.cut], right: group[split.cut..] }
   arms.push(Arm { left, right, rod: fitted })
   (:arm(arms.size - 1), fitted.loaded)
 }
@@ -136,10 +138,22 @@ fn describe_rod(fitted: Rod) -> Text {
 
 fn describe_piece(piece: Piece, names: [u8]) -> Text {
   match piece {
-    :trinket(trinket, width) => {
-      name = names[trinket.name_at..].cut('\n').0.utf8() else panic("a name isn't UTF-8")
-      "{name}: {trinket.grams} g, {width} mm"
-    }
+    :trinket(trinket, width) => "{name_of(trinket, names)}: {trinket.grams} g, {width} mm"
     :arm(index) => "arm {index + 1}"
   }
+}
+
+pub fn ArmTooLong.message(self, names: [u8]) -> Text {
+  "an arm would be over {rod.longest} mm long; "
+    + "it hangs {describe_group(@left, names)} opposite {describe_group(@right, names)}"
+}
+
+// The weight leaves out the rods, so that the arm can be found in the plain plan.
+fn describe_group(group: [Trinket], names: [u8]) -> Text {
+  if group is [only] { return "{name_of(only, names)} ({only.grams} g)" }
+  "{group.size} trinkets ({group.sum(trinket => trinket.grams)} g)"
+}
+
+fn name_of(trinket: Trinket, names: [u8]) -> Str {
+  names[trinket.name_at..].cut('\n').0.utf8() else panic("a name isn't UTF-8")
 }
