@@ -85,6 +85,34 @@ test "a line with one colon is a trinket, even if it looks like a time" with sce
   })
 }
 
+test "pasted names keep their direction marks, and a line of marks is blank" with scenarios {
+  input = "צדף\u{200f}: 24\n\u{200f} \u{200e}\n\u{200e}cork: 9\nجرس\u{61c} 2: 41\n"
+  expected = """
+    3 trinkets, 74 g in all.
+    Each ┬ is an arm, with its left end listed first. Its pivot is measured from the
+    left end, and is followed by weight × distance for each side.
+
+    ┬ pivot at 41/74 (55.4%): 33 g × 41 = 41 g × 33
+    ├─┬ pivot at 8/11 (72.7%): 9 g × 8 = 24 g × 3
+    │ ├── \u{200e}cork: 9 g
+    │ └── צדף\u{200f}: 24 g
+    └── جرس\u{61c} 2: 41 g
+
+    """
+  with_tool(() => {
+    expect run_command("", input: input) == CommandResult { stdout: expected }
+    expect run_command("", input: "cork: 9\n\u{200f} \u{61c}: 24\n")
+      == refusal(2, "the trinket has no name")
+  })
+}
+
+test "the first character that's refused in a name is given by its code" with scenarios {
+  with_tool(() => {
+    expect run_command("", input: "cork: 9\n\u{200f}shell\u{202c}, \u{202e}large: 24\n")
+      == refusal(2, "the name has a tab or another control character (U+202C)")
+  })
+}
+
 test "a trinket over 100000 g gets a message and no plan" with scenarios {
   message = "a trinket can weigh at most 100000 g"
   anvil = "cork: 9\nanvil: 100001\npine cone: 22\ngoat bell: 41\nglass bead: 3\ntin soldier: 17\n"
