@@ -15,11 +15,25 @@ fn listed_widths(contents: [u8], fallback: Width? = none) -> List<Int> {
   drawer.trinkets.map(trinket => Int(drawer.widths.get(trinket.name_at) else panic("no width")))
 }
 
-// True if there's nothing but spaces, which may have no width.
+const marks = ['\u{200e}', '\u{200f}', '\u{61c}']
+
+// True if there's nothing but direction marks and spaces, which may have no width.
 fn looks_empty(bytes: [u8]) -> Bool {
   bytes.utf8_lossy()
     .char_list()
-    .all(c => c.is_space() or c is '\u{200b}'..='\u{200d}' | '\u{2060}' | '\u{feff}')
+    .all(
+      c => c.is_space() or c is '\u{200b}'..='\u{200d}' | '\u{2060}' | '\u{feff}' or marks.has(c)
+    )
+}
+
+// These are the control characters, the line and paragraph separators, the characters that set the
+// direction of a stretch of text, and the private ones that stand for a file name's invalid bytes.
+table is_refused_in_name(code: Int) -> Bool {
+  0..=0x1f or 0x7f..=0x9f            => true
+  0x2028 or 0x2029                   => true
+  0x202a..=0x202e or 0x2066..=0x2069 => true
+  0x10fe80..=0x10feff                => true
+  else                               => false
 }
 
 test "a weight may have a unit, and spaces around it" {
@@ -209,7 +223,7 @@ fn plain_trinket(line: [u8]) -> (Text, Int) {
   (before, some(after)) = text.cut_last(':') else fail Problem.no_colon
   name = unicode.trim(before)
   if looks_empty(name) { fail Problem.no_name }
-  if name.char_list().any(c => c.is_unsafe_to_print()) { fail Problem.unprintable }
+  if name.char_list().any(c => is_refused_in_name(Int(c))) { fail Problem.unprintable }
   comma = after.find(',') else return (name, plain_grams(after))
   if 0 < comma < after.size - 1 and after[comma - 1].is_digit() and after[comma + 1].is_digit() {
     fail Problem.not_whole_grams
@@ -256,6 +270,38 @@ fn plain_grams(text: Str) -> Int {
 fn expect_plain_reading(line: [u8]) {
   contents = concat([line, "\n", "bead: 12\n".repeat(8)])
   expect reading(contents) == plain_reading(contents)
+}
+
+// These ranges take in every character that's blank or refused.
+test "a character in a name is kept, or else is refused by its code" {
+  (first, last) = each((0, 0x33ff), (0xfe00, 0xffff), (0xe0000, 0xe01ff), (0x10fe00, 0x10ffff))
+  for code in first..=last {
+    c = Char.of(u32(code)) else panic("not a character")
+    if c is ':' | '\n' { continue }
+    expect_plain_reading("{c}")
+    expect_plain_reading("{c}: 5")
+    match reading("a{c}b: 5") {
+      :accepted(trinkets) => expect trinkets == [("a{c}b", 5)] and not is_refused_in_name(code)
+      :refused(mistake) => {
+        expect is_refused_in_name(code)
+        expect mistake.message().ends_with("control character (U+{code.hex(4).upper_ascii()})")
+      }
+    }
+  }
+}
+
+test "a direction mark is read as a zero-width space is, anywhere in a line" {
+  line = each("", " \t", " a b : 30 g ", "a:3, 4 mm\r", " : 3", "\ta\t: 3", "a\u{202c}b: 3")
+  mark = "{each(marks)}"
+  for at in 0..=line.size {
+    if not line.is_boundary(at) { continue }
+    contents = "{line[..at]}\u{200b}{line[at..]}\n{"bead: 12\n".repeat(8)}"
+    expect reading(contents.replace("\u{200b}", mark)) == match reading(contents) {
+      :accepted(trinkets) =>
+        :accepted(trinkets.map(((name, grams)) => (name.replace("\u{200b}", mark), grams)))
+      :refused(mistake) => :refused(mistake)
+    }
+  }
 }
 
 test "ordinary lines are read the quick way" {

@@ -249,6 +249,11 @@ fn too_long(loads: Str) -> CommandResult {
   }
 }
 
+fn plain_build(trinkets: [(Text, Int, Int)], gap: Int, per_metre: Int, step: Int) -> CommandResult {
+  stdout = plain.sheet(trinkets, gap, per_metre, step) catch arm { return too_long(arm.loads) }
+  CommandResult { stdout }
+}
+
 test "the message gives that arm's loads, each by its name or its number of trinkets"
     with scenarios {
   with_tool(() => {
@@ -274,6 +279,39 @@ test "its weights leave out the rods" with scenarios {
   })
 }
 
+fn some_marks(edit rng: random.Rng) -> Text {
+  List.filled_by(rng.below(3), _ => ["\u{200e}", "\u{200f}", "\u{61c}"][rng.below(3)]).join("")
+}
+
+// The plain version only copies a name, so nothing in one can change a weight, a width or a split.
+test "direction marks are printed as written, and change nothing else" (
+  shape: shapes.Shape,
+  seed: u16,
+) with scenarios {
+  var rng = random.new(seed)
+  weights = shapes.weights(shape, rng.between(2, 12), seed)
+  trinkets = List.filled_by(weights.size, i => {
+    name = "{some_marks(edit rng)}shell{some_marks(edit rng)} {i}{some_marks(edit rng)}"
+    (name, weights[i], rng.between(1, 100))
+  })
+
+  input = trinkets.map(((name, grams, width)) => "{name}:{grams}, {width} mm\n").join("")
+  plan = plain.plan(trinkets.map(((name, grams, _)) => (name, grams)))
+  with_tool(() => {
+    expect run_command("", input: input) == CommandResult { stdout: plan }
+    expect run_command("--build", input: input) == plain_build(trinkets, 10, 0, 1)
+  })
+}
+
+test "a refused sheet gives names as they were written, too" with scenarios {
+  (light, heavy) =
+    ("\u{200e}perle \"dorée\"\u{200b}", "{"סדן\u{61c}".repeat(each(1, 500))}\u{200f}")
+  with_tool(() => {
+    expect run_command("--build --width 30", input: "{heavy}: 60000\n{light}: 1\n")
+      == too_long("{light} (1 g) opposite {heavy} (60000 g)")
+  })
+}
+
 // Beads beside anvils need long rods for their knots, and wide trinkets need them for their reach.
 // So most of these are refused, at an arm of any height, and many have several that are too long.
 test "a sheet is refused for the arm that the plain version stops at" (seed: u64) with scenarios {
@@ -292,13 +330,9 @@ test "a sheet is refused for the arm that the plain version stops at" (seed: u64
   (gap, per_metre) = (rng.below(1001), rng.below(3) / 2 * rng.below(1001))
   step = rng.between(1, 10.pow(rng.below(4)))
   input = trinkets.map(((name, grams, width)) => "{name}: {grams}, {width} mm\n").join("")
-  expected = (CommandResult { stdout: plain.sheet(trinkets, gap, per_metre, step) }) catch arm {
-    too_long(arm.loads)
-  }
-
   with_tool(() => {
     expect run_command("--build --gap {gap} --rod {per_metre} --step {step}", input: input)
-      == expected
+      == plain_build(trinkets, gap, per_metre, step)
   })
 }
 
