@@ -31,6 +31,7 @@
 12. `--step 1` is the same as no `--step`: it rounds nothing, and changes no plan or sheet.
 13. A sheet that's refused as too long names the two loads of an arm in my plain plan that really
     would be too long.
+14. Direction marks in a name never change a weight, a width or a split.
 
 ## Other rules
 - A trinket of 0 g is refused, since the pivot opposite it would be at the very end of the arm.
@@ -41,10 +42,15 @@
   that src/plain.tests picks, so the same drawer always gets the same plan, on any number of cores.
 - With its rods, the left load on a build sheet may be the heavier. It stays on the left.
 - Two lines with the same name are two trinkets.
-- A drawer has no comments: `#2 pencil: 5` is a trinket. A name has no control characters.
+- A drawer has no comments: `#2 pencil: 5` is a trinket.
+- Besides control characters, a name can't have U+2028 to U+202E, U+2066 to U+2069, or the private
+  U+10FE80 to U+10FEFF. Those last codes don't fit in four digits, so the message gives all six.
 - A line with more than one colon is reported as that whatever else is wrong with it, unless it isn't
   UTF-8.
-- A line or a name is blank if it has nothing but spaces, including no-break and zero-width ones.
+- A line or a name is blank if it has nothing but direction marks and spaces, including no-break and
+  zero-width ones.
+- A direction mark at either end of a name is part of it, so spaces between it and the rest are kept,
+  and a tab there is a mistake.
 - Only a drawer's first mistake is reported. An empty drawer is a mistake.
 - A line's name is checked first, then its weight, and then its width, whether that's wrong or missing.
 - The first comma after the colon starts the width, unless it's directly between digits. So

@@ -41,6 +41,11 @@ A name can't have a colon, so a line with more than one is a mistake, whether it
 `key: 30, shell: 24` or `clock, stuck at 10:15: 40`. Only the plain `:` counts. Spaces around it are
 optional, so `clock at 10:15` is `clock at 10`, weighing 15 g.
 
+The direction marks that come with pasted Hebrew or Arabic (U+200E, U+200F and U+061C) are kept in a
+name and printed as written, like zero-width spaces. A line or a name with nothing but those and spaces
+is blank, and after the colon they're a mistake. So is a tab or another control character in a name,
+and the message ends with the first one's code, such as `(U+202C)`.
+
 A trinket weighs from 1 to 100000 g, both included, and any other weight is a mistake. Leading zeros
 are harmless. There's no limit on the number of trinkets.
 

@@ -7,18 +7,36 @@ import unicode
 import ./quick_line
 import ./trinket { TrinketGrams, Trinket, Width }
 
-pub table Problem | message: Str {
-  not_utf8        | "the line isn't UTF-8"
-  no_colon        | "expected a name, a colon and a weight, as in `brass key: 30`"
-  many_colons     | "the line has more than one colon; give each trinket its own line, and keep colons out of names"
-  no_name         | "the trinket has no name"
-  unprintable     | "the name has a tab or another control character"
-  not_whole_grams | "the weight has to be in whole grams, as in `30` or `30 g`"
-  weightless      | "a trinket has to weigh at least 1 g, or nothing could balance it"
-  too_heavy       | "a trinket can weigh at most 100000 g"
-  not_whole_mm    | "the width after the comma has to be in whole millimetres, as in `cork: 9 g, 40 mm`"
-  width_range     | "a trinket's width has to be from 1 to 10000 mm"
-  no_width        | "the trinket has no width; end its line with one, as in `cork: 9 g, 40 mm`, or use --width"
+pub type Problem =
+  | not_utf8
+  | no_colon
+  | many_colons
+  | no_name
+  | unprintable(Char)
+  | not_whole_grams
+  | weightless
+  | too_heavy
+  | not_whole_mm
+  | width_range
+  | no_width
+
+fn Problem.message(self) -> Text {
+  match self {
+    :not_utf8 => "the line isn't UTF-8"
+    :no_colon => "expected a name, a colon and a weight, as in `brass key: 30`"
+    :many_colons => "the line has more than one colon; give each trinket its own line, and keep colons out of names"
+    :no_name => "the trinket has no name"
+    :unprintable(c) =>
+      "the name has a tab or another control character (U+{Int(c).hex(4).upper_ascii()})"
+    :not_whole_grams => "the weight has to be in whole grams, as in `30` or `30 g`"
+    :weightless => "a trinket has to weigh at least 1 g, or nothing could balance it"
+    :too_heavy => "a trinket can weigh at most 100000 g"
+    :not_whole_mm =>
+      "the width after the comma has to be in whole millimetres, as in `cork: 9 g, 40 mm`"
+    :width_range => "a trinket's width has to be from 1 to 10000 mm"
+    :no_width =>
+      "the trinket has no width; end its line with one, as in `cork: 9 g, 40 mm`, or use --width"
+  }
 }
 
 pub type Mistake = no_trinkets | in_line(number: Int, Problem)
@@ -26,7 +44,7 @@ pub type Mistake = no_trinkets | in_line(number: Int, Problem)
 pub fn Mistake.message(self) -> Text {
   match self {
     :no_trinkets => "the drawer has no trinkets"
-    :in_line(number, problem) => "line {number}: {problem.message}"
+    :in_line(number, problem) => "line {number}: {problem.message()}"
   }
 }
 
@@ -105,13 +123,24 @@ fn is_blank(line: [u8]) -> Bool {
 
   text = line.utf8() else return false
   prove every i, byte in line {
-    if byte == ':' { not text.is_blank() }
+    if byte == ':' { not looks_blank(text) }
   } by {
     utf8_chars_cut(line, i)
   }
 
-  text.is_blank()
+  looks_blank(text)
 }
+
+// True if there's nothing but direction marks and spaces, which may have no width.
+fn looks_blank(text: Str) -> Bool {
+  text.chars.all(c => c.is_space() or is_zero_width(c) or is_direction_mark(c))
+}
+
+fn is_zero_width(c: Char) -> Bool { c is '\u{200b}'..='\u{200d}' | '\u{2060}' | '\u{feff}' }
+
+// These come with pasted Hebrew and Arabic. Each acts as an invisible letter, so unlike an override
+// such as U+202E, it can't spell the rest of a line backwards.
+fn is_direction_mark(c: Char) -> Bool { c is '\u{200e}' | '\u{200f}' | '\u{61c}' }
 
 fn parse_line(line: [u8]) -> Entry {
   claim if succeeds { colon_count(line) == 1 and result.name_end < line.size }
@@ -121,9 +150,9 @@ fn parse_line(line: [u8]) -> Entry {
   if after.has(':') { fail Problem.many_colons }
   (indent, rest) = unicode.split_prefix_where(before, c => c.is_space())
   name = unicode.trim(rest)
-  if name.is_blank() { fail Problem.no_name }
+  if looks_blank(name) { fail Problem.no_name }
   for c in name.chars {
-    if c.is_unsafe_to_print() { fail Problem.unprintable }
+    if c.is_unsafe_to_print() and not is_direction_mark(c) { fail Problem.unprintable(c) }
   }
 
   (grams, width) = parse_measures(after)

@@ -70,8 +70,8 @@ test "a mistake is reported with its line, counting blank ones" {
   expect parse("a: 1\n\nbead 4") fails :in_line(3, :no_colon)
   expect parse("a: 1\n : 4") fails :in_line(2, :no_name)
   expect parse("feather: 0") fails :in_line(1, :weightless)
-  expect parse("\u{1b}[2Jbead: 4") fails :in_line(1, :unprintable)
-  expect parse("a\rb: 2\r") fails :in_line(1, :unprintable)
+  expect parse("\u{1b}[2Jbead: 4") fails :in_line(1, :unprintable('\u{1b}'))
+  expect parse("a\rb: 2\r") fails :in_line(1, :unprintable('\r'))
   expect parse([0xff, ':', '4']) fails :in_line(1, :not_utf8)
 }
 
@@ -223,7 +223,10 @@ fn plain_trinket(line: [u8]) -> (Text, Int) {
   (before, some(after)) = text.cut_last(':') else fail Problem.no_colon
   name = unicode.trim(before)
   if looks_empty(name) { fail Problem.no_name }
-  if name.char_list().any(c => is_refused_in_name(Int(c))) { fail Problem.unprintable }
+  if name.char_list().first_where(c => is_refused_in_name(Int(c))) is some(c) {
+    fail Problem.unprintable(c)
+  }
+
   comma = after.find(',') else return (name, plain_grams(after))
   if 0 < comma < after.size - 1 and after[comma - 1].is_digit() and after[comma + 1].is_digit() {
     fail Problem.not_whole_grams

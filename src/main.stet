@@ -66,7 +66,10 @@ fn print_sheet(take parsed: drawer.Drawer, settings: rod.Settings) -> u8 {
 
   drawer.Drawer { names, widths, trinkets, grams } = take parsed
   designed = sheet.design(trinkets, grams, widths, settings) catch arm {
-    return io.report(1, "mobile: {system.unquoted_line(arm.message(names))}")
+    // io.report would escape a name's direction marks. Anything else that's unsafe to print was
+    // refused when the drawer was read.
+    _ = Stderr.write("mobile: {arm.message(names)}\n")
+    return 1
   }
 
   print(designed.write(names)) catch e {
