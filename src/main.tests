@@ -142,6 +142,41 @@ test "a trinket of 100000 g is hung, with or without leading zeros" with scenari
   })
 }
 
+test "a pivot that would round to the end of its arm is said to be over 99.9%" with scenarios {
+  expected = """
+    2 trinkets, 2000 g in all.
+    Each ┬ is an arm, with its left end listed first. Its pivot is measured from the
+    left end, and is followed by weight × distance for each side.
+
+    ┬ pivot at 1999/2000 (over 99.9%): 1 g × 1999 = 1999 g × 1
+    ├── bead: 1 g
+    └── anvil: 1999 g
+
+    """
+  with_tool(() => {
+    expect run_command("", input: "bead: 1\nanvil: 1999\n") == CommandResult { stdout: expected }
+  })
+}
+
+test "one that's just short of 99.95% is rounded as usual" with scenarios {
+  expected = """
+    3 trinkets, 101999 g in all.
+    Each ┬ is an arm, with its left end listed first. Its pivot is measured from the
+    left end, and is followed by weight × distance for each side.
+
+    ┬ pivot at 100000/101999 (98.0%): 1999 g × 100000 = 100000 g × 1999
+    ├─┬ pivot at 1998/1999 (99.9%): 1 g × 1998 = 1998 g × 1
+    │ ├── bead: 1 g
+    │ └── anvil: 1998 g
+    └── millstone: 100000 g
+
+    """
+  with_tool(() => {
+    expect run_command("", input: "bead: 1\nanvil: 1998\nmillstone: 100000\n")
+      == CommandResult { stdout: expected }
+  })
+}
+
 test "widths don't change the plain plan, but a wrong one is a mistake" with scenarios {
   with_tool(() => {
     expect run_command("", input: "cork: 9 g, 10000 mm\npine cone: 22\n")

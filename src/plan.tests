@@ -36,7 +36,7 @@ test "one trinket has no arm" {
 }
 
 test "the fraction stays exact when the percentage can't" {
-  expect plan_of([("bead", 1), ("anvil", 100_000)]).contains("pivot at 100000/100001 (100.0%)")
+  expect plan_of([("bead", 1), ("anvil", 100_000)]).contains("pivot at 100000/100001 (over 99.9%)")
 }
 
 fn expect_plain_plan(weights: [Int], section_size: Int) {
