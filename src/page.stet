@@ -102,8 +102,7 @@ pub fn Page.add_arm(edit self, arm: Arm, group: ProofOnly<[Trinket]>) {
   at = put(edit line, at, "/")
   at = put_number(edit line, at, length)
   at = put(edit line, at, " (")
-  at = put_number(edit line, at, per_mille / 10)
-  at = put(edit line, at, ['.', '0' + u8(per_mille % 10)])
+  at = put_percentage(edit line, at, per_mille)
   at = put(edit line, at, "%): ")
   at = put_number(edit line, at, left.grams)
   at = put(edit line, at, " g × ")
@@ -158,6 +157,14 @@ inline fn Page.make_room(edit self, bytes: Int) {
 inline fn put(edit text: [u8], at: Size, part: [u8]) -> Size {
   text[at..at + part.size].copy_from(part)
   at + part.size
+}
+
+inline fn put_percentage(edit text: [u8], at: Size, per_mille: Int) -> Size {
+  // An arm that's tied at either end can't balance.
+  proved require 0 < per_mille < 1000
+
+  point = put_number(edit text, at, per_mille / 10)
+  put(edit text, point, ['.', '0' + u8(per_mille % 10)])
 }
 
 inline fn put_number(edit text: [u8], at: Size, number: Int) -> Size {

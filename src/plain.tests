@@ -93,7 +93,9 @@ fn branch(trinkets: [(Text, Int)], margin: Str) -> Text {
   (left_distance, right_distance) = (right_grams / common, left_grams / common)
   length = left_distance + right_distance
   per_mille = Int(1000).mul_div(left_distance, length, :half_even) else never
-  "┬ pivot at {left_distance}/{length} ({per_mille / 10}.{per_mille % 10}%): "
+  is_near_end = 10_000 * left_distance >= 9995 * length
+  percent = if is_near_end { "over 99.9" } else { "{per_mille / 10}.{per_mille % 10}" }
+  "┬ pivot at {left_distance}/{length} ({percent}%): "
     + "{left_grams} g × {left_distance} = {right_grams} g × {right_distance}\n"
     + "{margin}├─{branch(left, "{margin}│ ")}"
     + "{margin}└─{branch(right, "{margin}  ")}"

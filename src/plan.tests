@@ -64,6 +64,17 @@ test "a percentage that's exactly between two is rounded to the even one" {
   expect plan_of([("bead", 5), ("key", 11)]).contains("11/16 (68.8%)")
 }
 
+// Fifty grams is the most that can hang opposite 1999 times as much in one trinket.
+test "a pivot is over 99.9% just from 99.95% on, and is never at an end" {
+  for light in 1..=50 {
+    for heavy in [1999 * light - 1, 1999 * light, 1999 * light + 1, 100_000] {
+      text = plan_of([("anvil", heavy), ("bead", light)])
+      expect not text.contains("(100.0%)") and not text.contains("(0.0%)")
+      expect text.contains(if heavy >= 1999 * light { "(over 99.9%)" } else { "(99.9%)" })
+    }
+  }
+}
+
 type DrawerSize = Int where 1 <= it <= 50
 
 test "the plan is the plain version's, however it's cut into sections" (

@@ -9,7 +9,7 @@ import re
 import resource
 import subprocess
 
-ARM = re.compile(r"┬ pivot at (\d+)/(\d+) \(([\d.]+)%\): (\d+) g × (\d+) = (\d+) g × (\d+)")
+ARM = re.compile(r"┬ pivot at (\d+)/(\d+) \((over 99\.9|[\d.]+)%\): (\d+) g × (\d+) = (\d+) g × (\d+)")
 PIECE = re.compile(r"─ (.+): (\d+) g")
 
 
@@ -46,7 +46,9 @@ def read_branch(lines, opening, margin):
     assert 0 < pivot < length, line
     assert left_grams * pivot == right_grams * (length - pivot), line
     assert list(map(int, sides)) == [left_grams, pivot, right_grams, length - pivot], line
-    assert abs(float(percent) - 100 * pivot / length) < 0.0501, line
+    assert (percent == "over 99.9") == (10_000 * pivot >= 9995 * length), line
+    if percent != "over 99.9":
+        assert 0 < float(percent) < 100 and abs(float(percent) - 100 * pivot / length) < 0.0501, line
     assert is_most_even(right_grams - left_grams, [grams for _, grams in left + right]), line
     return left + right
 
@@ -56,7 +58,8 @@ def cpu_seconds_of_children():
     return usage.ru_utime + usage.ru_stime
 
 
-# `digest` is from the plan that the first version of the program printed, which mustn't change.
+# `digest` is from the plan that the first version of the program printed, which mustn't change,
+# except that it wrote 100.0% for a pivot that's over 99.9%.
 def check(title, digest, weights):
     drawer = [(f"trinket {i}", grams) for i, grams in enumerate(weights)]
     text = "".join(f"{name}: {grams}\n" for name, grams in drawer)
@@ -71,7 +74,8 @@ def check(title, digest, weights):
     lines = iter(tree.splitlines())
     assert sorted(read_branch(lines, "", "")) == sorted(drawer), title
     assert next(lines, None) is None, title
-    assert hashlib.sha256(plan.encode()).hexdigest()[:12] == digest, title
+    first_version = plan.replace("(over 99.9%)", "(100.0%)")
+    assert hashlib.sha256(first_version.encode()).hexdigest()[:12] == digest, title
 
 
 rng = random.Random(1)
