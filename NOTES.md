@@ -32,6 +32,7 @@
 13. A sheet that's refused as too long names the two loads of an arm in my plain plan that really
     would be too long.
 14. Direction marks in a name never change a weight, a width or a split.
+15. No plan shows a pivot at 0.0% or 100.0%.
 
 ## Other rules
 - A trinket of 0 g is refused, since the pivot opposite it would be at the very end of the arm.

@@ -28,7 +28,8 @@ prints
         └── scallop shell: 24 g
 
 `pivot at 10/11` means that the arm's thread is tied ten elevenths of the way from its left end,
-whatever length you cut it. The fraction is exact, and the percentage is rounded.
+whatever length you cut it. The fraction is exact, and the percentage is rounded. From 99.95% on it's
+given as `over 99.9%`, since an arm that's tied at its very end can't balance.
 
 ## The drawer
 A drawer is a UTF-8 file with a line for each trinket: a name, a colon and a weight in whole grams,

@@ -84,7 +84,8 @@ pub fn Page.add_trinket(edit self, names: [u8], trinket: Trinket) {
   @size = put(edit @text, at, " g\n")
 }
 
-// The fraction is exact. The percentage is rounded, and is there for someone with a ruler.
+// The fraction is exact. The percentage is rounded, and is there for someone with a ruler, so
+// it's never rounded to the right end. It can't be near the left, where the lighter load hangs.
 pub fn Page.add_arm(edit self, arm: Arm, group: ProofOnly<[Trinket]>) {
   proved require @due.size > 0 and is_permutation(group, @due[0])
   proved require mobile.is_right_for(arm, group)
@@ -102,7 +103,12 @@ pub fn Page.add_arm(edit self, arm: Arm, group: ProofOnly<[Trinket]>) {
   at = put(edit line, at, "/")
   at = put_number(edit line, at, length)
   at = put(edit line, at, " (")
-  at = put_percentage(edit line, at, per_mille)
+  at = if per_mille == 1000 {
+    put(edit line, at, "over 99.9")
+  } else {
+    put_percentage(edit line, at, per_mille)
+  }
+
   at = put(edit line, at, "%): ")
   at = put_number(edit line, at, left.grams)
   at = put(edit line, at, " g × ")
@@ -120,6 +126,9 @@ inline fn thousandths(part: Int, whole: Int) -> Int {
 
   // It's off by half a thousandth at most.
   claim -whole <= 2 * (result * whole - 1000 * part) <= whole
+
+  // It comes to the whole just from 99.95% on.
+  claim (result == 1000) == (10_000 * part >= 9995 * whole)
 
   if whole > 1 << 40 { return Int(1000).mul_div(part, whole, :half_even) else never }
   (below, over) = (1000 * part / whole, 1000 * part % whole)
