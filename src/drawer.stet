@@ -133,7 +133,13 @@ fn is_blank(line: [u8]) -> Bool {
 
 // True if there's nothing but direction marks and spaces, which may have no width.
 fn looks_blank(text: Str) -> Bool {
-  text.chars.all(c => c.is_space() or is_zero_width(c) or is_direction_mark(c))
+  claim result == every n in utf8_chars(text) { is_blank_char(n) or n is 0x200e | 0x200f | 0x61c }
+
+  for c in text.chars {
+    if not (c.is_space() or is_zero_width(c) or is_direction_mark(c)) { return false }
+  }
+
+  true
 }
 
 fn is_zero_width(c: Char) -> Bool { c is '\u{200b}'..='\u{200d}' | '\u{2060}' | '\u{feff}' }
