@@ -348,7 +348,7 @@ test "a refused sheet gives names as they were written, too" with scenarios {
 }
 
 // Beads beside anvils need long rods for their knots, and wide trinkets need them for their reach.
-// So most of these are refused, at an arm of any height, and many have several that are too long.
+// So about half of these are refused, some at a low arm and some near the top.
 test "a sheet is refused for the arm that the plain version stops at" (seed: u64) with scenarios {
   var rng = random.new(seed)
   (widest, heavy_in_ten) = (10.pow(rng.between(1, 4)), rng.between(0, 9))
