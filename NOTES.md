@@ -1,12 +1,7 @@
 # Notes
 
 ## Open questions
-- Is it right that `--step` rounds up when the nearest multiple is too short to be safe? An arm is
-  already about as short as it can be, so rounding down usually brings its loads closer than the gap
-  (rule 8) or its pivot within 5 mm of an end (rule 3). The ticket doesn't lift those rules, so such
-  an arm gets the next multiple up: two 42 mm trinkets need 52 mm, and `--step 10` cuts 60, not 50.
-  An arm goes down whenever both rules still hold, which can happen since reaches are rounded up:
-  trinkets of 35 and 45 mm get 51 mm at step 1, and 50 at step 10.
+None.
 
 ## Rules that must always hold
 1. Every trinket in my drawer hangs exactly once, and nothing else does.
@@ -41,6 +36,8 @@
 - An arm needn't have a whole bit vector. Shifts that can't change the answer may be left out.
 - The lighter side of an arm hangs on the left. Of equally even splits, the one that's used is the one
   that src/plain.tests picks, so the same drawer always gets the same plan, on any number of cores.
+- With `--step`, a length goes up to the next multiple where the nearest would lose the gap (rule 8) or
+  the knot's room (rule 3). It goes down where the nearest is below and both survive, by exact distances.
 - With its rods, the left load on a build sheet may be the heavier. It stays on the left.
 - Two lines with the same name are two trinkets.
 - A drawer has no comments: `#2 pencil: 5` is a trinket.
