@@ -107,6 +107,14 @@ Everything else goes by the rod as it's cut, including the arms above it. If any
 That's the first such arm in the order that they'd be made, with its left load first. The weights leave
 out the rods, so you can find the arm in the plain plan.
 
+## Limits
+- **A line in the right form is taken at its word,** even one that was cut short, or `Total: 39 g`. So
+  check the count and the total at the top of the plan.
+- **The order of the lines decides between equally even splits.** Another order may give a much smaller
+  or larger mobile, and the smallest isn't searched for.
+- **A drawer of several hundred trinkets or more may get no sheet,** since an arm would be too long.
+- **Ten thousand heavy trinkets with no even split can take half a minute.**
+
 ## How it works
 | File | What it does |
 |-|-|
@@ -173,7 +181,10 @@ Those rules don't say that a sheet's rods are as short as described above, or th
 for an arm over 100000 mm. Both are proved of fitting one rod to two loads, and only tested of a whole
 sheet. A sheet's arithmetic is checked for overflow as it runs, which would stop the program.
 
-A plan's percentages and a sheet's marks are proved to be worked out to the nearest tenth.
+A plan's percentages and a sheet's marks are proved to be worked out to the nearest tenth. A percentage
+is proved to come to 100.0 just when the exact pivot is at 99.95% or more, and **no pivot's percentage
+is written out from a figure of 0.0 or 100.0.** Printing its digits, or `over 99.9%` in their place, is
+only tested.
 
 To read the claims, start at `is_right_for` in src/mobile.stet for an arm, and in src/rod.stet for a
 rod. The gap's is in src/proofs/sheet.stet. The bit vectors are proved to have just the totals that
@@ -184,6 +195,8 @@ a subset makes, as src/subsets.stet defines them, for all the totals that a sear
   skipped if it's blank, and that a drawer gets a message and no plan just when it has a mistake.
   src/quick_line.stet is proved to read a weight rightly, but it only takes short, plain lines with no
   width, and passing its answer on is only tested.
+- That direction marks in a name are printed as written and never change a weight, a width or a split,
+  and which characters a name can't have.
 - That the text shows the arms and trinkets that were designed, with the right names, numbers and
   margins, that a section keeps the lines of the arms above it, and that main prints every section in
   order, on one core or several. test/full_size.py reads plans of 2,000 and 50,000 trinkets back, and
@@ -196,6 +209,8 @@ a subset makes, as src/subsets.stet defines them, for all the totals that a sear
   only for an arm that's too long. Also its text, with the lowest terms, the ties and the totals. Small
   sheets are compared with the plain version's. test/full_size_sheet.py builds sheets of 2,000 trinkets
   from their text, in exact fractions and at several steps, and holds each to two seconds.
+- That a refused sheet names the loads of the plain plan's first arm that's too long. Small drawers are
+  compared with the plain version, and for 2,000 trinkets that script fits rods to the printed plan.
 - That two thousand trinkets take under two seconds, and under a megabyte to design and draw, even if
   they can't be split in half, and that up to twelve take under a megabyte whatever they weigh. The
   table's figures were measured by hand.
