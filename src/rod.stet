@@ -105,6 +105,7 @@ pub fn fit(left: Load, right: Load, settings: Settings) -> Rod? {
       leaves_room(other.length, left, right, settings)
     }
   } by {
+    // At that point, being clear of the ends is the same as leaving room.
     room_at_balance(other.length, other.pivot, left, right, settings)
   }
 

@@ -150,6 +150,8 @@ proof fn within_larger(a: Point, b: Point, small: Fraction, large: Fraction, sca
 
   magnify_radius(a, b, small, scale, large.denominator)
   magnify(a, b, small.denominator * large.denominator)
+
+  // Magnified, the smaller radius has the smaller square.
   squares_keep_order(
     scale * small.numerator * large.denominator,
     scale * large.numerator * small.denominator,
