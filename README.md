@@ -181,10 +181,9 @@ Those rules don't say that a sheet's rods are as short as described above, or th
 for an arm over 100000 mm. Both are proved of fitting one rod to two loads, and only tested of a whole
 sheet. A sheet's arithmetic is checked for overflow as it runs, which would stop the program.
 
-A plan's percentages and a sheet's marks are proved to be worked out to the nearest tenth. A percentage
-is proved to come to 100.0 just when the exact pivot is at 99.95% or more, and **no pivot's percentage
-is written out from a figure of 0.0 or 100.0.** Printing its digits, or `over 99.9%` in their place, is
-only tested.
+A plan's percentages and a sheet's marks are proved to be worked out to the nearest tenth. **A percentage
+that's passed on to be printed is never 0.0 or 100.0,** and one would round to 100.0 just when the exact
+pivot is at 99.95% or more. Printing its digits, or `over 99.9%` in their place, is only tested.
 
 To read the claims, start at `is_right_for` in src/mobile.stet for an arm, and in src/rod.stet for a
 rod. The gap's is in src/proofs/sheet.stet. The bit vectors are proved to have just the totals that
