@@ -1,4 +1,5 @@
 import sim
+import ./samples { drawer_text }
 
 const key: (Text, Int) = ("brass key", 30)
 
@@ -162,7 +163,7 @@ type AllowedWeight = Int where 1 <= it <= 100_000
 
 test "what's written is read back" (weights: List<AllowedWeight>) {
   trinkets = [key] + weights.map(n => ("bead {n}", Int(n)))
-  expect listed(trinkets.map(((name, grams)) => "{name}: {grams}\n").join("")) == trinkets
+  expect listed(drawer_text(trinkets)) == trinkets
 }
 
 test "a damaged drawer is refused, or has a trinket for each line" (position: u8, byte: u8) {

@@ -2,14 +2,14 @@
 import random
 import server/scenarios { CommandResult, run_command, start_command, write_file }
 import ./plain
+import ./samples { drawer_text, drawer_text_with_widths }
 import ./shapes
 
 const pair = "brass key: 30\nshell: 24 g\n"
 
 const pair_plan = """
   2 trinkets, 54 g in all.
-  Each ┬ is an arm, with its left end listed first. Its pivot is measured from the
-  left end, and is followed by weight × distance for each side.
+  {plain.legend}
 
   ┬ pivot at 5/9 (55.6%): 24 g × 5 = 30 g × 4
   ├── shell: 24 g
@@ -33,7 +33,7 @@ test "a plan that's drawn on several cores comes out whole and in order" with sc
   set_time_limit(120s)
   weights = shapes.weights(:beads, threads_from, 1)
   trinkets = List.filled_by(weights.size, i => ("bead {i}", weights[i]))
-  input = trinkets.map(((name, grams)) => "{name}: {grams}\n").join("")
+  input = drawer_text(trinkets)
   with_tool(() => {
     expect run_command("", input: input) == CommandResult { stdout: plain.plan(trinkets) }
   })
@@ -72,8 +72,7 @@ test "two trinkets on one line get a message and no plan" with scenarios {
 test "a line with one colon is a trinket, even if it looks like a time" with scenarios {
   expected = """
     2 trinkets, 24 g in all.
-    Each ┬ is an arm, with its left end listed first. Its pivot is measured from the
-    left end, and is followed by weight × distance for each side.
+    {plain.legend}
 
     ┬ pivot at 5/8 (62.5%): 9 g × 5 = 15 g × 3
     ├── cork: 9 g
@@ -89,8 +88,7 @@ test "pasted names keep their direction marks, and a line of marks is blank" wit
   input = "צדף\u{200f}: 24\n\u{200f} \u{200e}\n\u{200e}cork: 9\nجرس\u{61c} 2: 41\n"
   expected = """
     3 trinkets, 74 g in all.
-    Each ┬ is an arm, with its left end listed first. Its pivot is measured from the
-    left end, and is followed by weight × distance for each side.
+    {plain.legend}
 
     ┬ pivot at 41/74 (55.4%): 33 g × 41 = 41 g × 33
     ├─┬ pivot at 8/11 (72.7%): 9 g × 8 = 24 g × 3
@@ -129,8 +127,7 @@ test "a trinket of 100000 g is hung, with or without leading zeros" with scenari
   input = "anvil: {each("", "000")}100000 g\nship's bell: 25000\n"
   expected = """
     2 trinkets, 125000 g in all.
-    Each ┬ is an arm, with its left end listed first. Its pivot is measured from the
-    left end, and is followed by weight × distance for each side.
+    {plain.legend}
 
     ┬ pivot at 4/5 (80.0%): 25000 g × 4 = 100000 g × 1
     ├── ship's bell: 25000 g
@@ -145,8 +142,7 @@ test "a trinket of 100000 g is hung, with or without leading zeros" with scenari
 test "a pivot that would round to the end of its arm is said to be over 99.9%" with scenarios {
   expected = """
     2 trinkets, 2000 g in all.
-    Each ┬ is an arm, with its left end listed first. Its pivot is measured from the
-    left end, and is followed by weight × distance for each side.
+    {plain.legend}
 
     ┬ pivot at 1999/2000 (over 99.9%): 1 g × 1999 = 1999 g × 1
     ├── bead: 1 g
@@ -161,8 +157,7 @@ test "a pivot that would round to the end of its arm is said to be over 99.9%" w
 test "one that's just short of 99.95% is rounded as usual" with scenarios {
   expected = """
     3 trinkets, 101999 g in all.
-    Each ┬ is an arm, with its left end listed first. Its pivot is measured from the
-    left end, and is followed by weight × distance for each side.
+    {plain.legend}
 
     ┬ pivot at 100000/101999 (98.0%): 1999 g × 100000 = 100000 g × 1999
     ├─┬ pivot at 1998/1999 (99.9%): 1 g × 1998 = 1998 g × 1
@@ -307,7 +302,7 @@ test "of two arms that are too long, it gives the one that would be made first" 
 }
 
 test "its weights leave out the rods" with scenarios {
-  input = List.filled_by(32, i => "kite {i + 1}: 50\n").join("")
+  input = drawer_text(List.filled_by(32, i => ("kite {i + 1}", 50)))
   with_tool(() => {
     expect run_command("--build --width 10000 --rod 25 --step 10", input: input)
       == too_long("16 trinkets (800 g) opposite 16 trinkets (800 g)")
@@ -330,7 +325,7 @@ test "direction marks are printed as written, and change nothing else" (
     (name, weights[i], rng.between(1, 100))
   })
 
-  input = trinkets.map(((name, grams, width)) => "{name}:{grams}, {width} mm\n").join("")
+  input = drawer_text_with_widths(trinkets)
   plan = plain.plan(trinkets.map(((name, grams, _)) => (name, grams)))
   with_tool(() => {
     expect run_command("", input: input) == CommandResult { stdout: plan }
@@ -364,7 +359,7 @@ test "a sheet is refused for the arm that the plain version stops at" (seed: u64
 
   (gap, per_metre) = (rng.below(1001), rng.below(3) / 2 * rng.below(1001))
   step = rng.between(1, 10.pow(rng.below(4)))
-  input = trinkets.map(((name, grams, width)) => "{name}: {grams}, {width} mm\n").join("")
+  input = drawer_text_with_widths(trinkets)
   with_tool(() => {
     expect run_command("--build --gap {gap} --rod {per_metre} --step {step}", input: input)
       == plain_build(trinkets, gap, per_metre, step)

@@ -1,11 +1,8 @@
 import random
 import tasks
 import ./plain { SmallGroup }
+import ./samples { numbered }
 import ./trinket { weigh }
-
-fn numbered(weights: [Int]) -> List<Trinket> {
-  List.filled_by(weights.size, i => Trinket { name_at: i, grams: weights[i] })
-}
 
 // Hangs a group down to single trinkets, and holds each arm to the rules.
 fn inspect(edit group: [Trinket]) {

@@ -67,14 +67,19 @@ pub fn choose(weights: [Int], target: Int) -> List<Bool> {
   choose(front, share) + choose(back, target - share)
 }
 
+// The tests have their own copy, so that they notice a change to the program's.
+pub const legend = """
+  Each ┬ is an arm, with its left end listed first. Its pivot is measured from the
+  left end, and is followed by weight × distance for each side.
+  """
+
 // Returns the whole plan for trinkets that are given by name and weight.
 pub fn plan(trinkets: [(Text, Int)]) -> Text {
   if trinkets.size == 1 { return "One trinket needs no arm.\n\n{branch(trinkets, "")}" }
 
   """
     {trinkets.size} trinkets, {trinkets.sum(trinket => trinket.1)} g in all.
-    Each ┬ is an arm, with its left end listed first. Its pivot is measured from the
-    left end, and is followed by weight × distance for each side.
+    {legend}
 
     {branch(trinkets, "")}
     """

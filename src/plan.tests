@@ -2,11 +2,11 @@ import random
 import tasks
 import ./drawer
 import ./plain
+import ./samples { drawer_text }
 import ./shapes { Shape }
 
-fn plan_of(trinkets: [(Str, Int)], section_size: Int = 256) -> Text {
-  contents = trinkets.map(((name, grams)) => "{name}: {grams}\n").join("")
-  parsed = drawer.parse(contents.into_bytes())
+fn plan_of(trinkets: [(Text, Int)], section_size: Int = 256) -> Text {
+  parsed = drawer.parse(drawer_text(trinkets).into_bytes())
   var plan = Plan(parsed.trinkets, parsed.grams, section_size), text = List<u8>()
   while plan.next() is some(section) { text.append(section.draw(parsed.names)) }
   text.into_text() else panic("the plan isn't UTF-8")
@@ -15,8 +15,7 @@ fn plan_of(trinkets: [(Str, Int)], section_size: Int = 256) -> Text {
 test "arms hang from both ends of an arm" {
   expect plan_of([("key", 30), ("shell", 24), ("bell", 41), ("bead", 3), ("cork", 9)]) == """
     5 trinkets, 107 g in all.
-    Each ┬ is an arm, with its left end listed first. Its pivot is measured from the
-    left end, and is followed by weight × distance for each side.
+    {plain.legend}
 
     ┬ pivot at 54/107 (50.5%): 53 g × 54 = 54 g × 53
     ├─┬ pivot at 41/53 (77.4%): 12 g × 41 = 41 g × 12
@@ -41,15 +40,14 @@ test "the fraction stays exact when the percentage can't" {
 
 fn expect_plain_plan(weights: [Int], section_size: Int) {
   trinkets = List.filled_by(weights.size, i => ("n°{i}{"x".repeat(i * i % 50)}", weights[i]))
-  expect plan_of(trinkets.map(trinket => (trinket.0[..], trinket.1)), section_size)
-    == plain.plan(trinkets)
+  expect plan_of(trinkets, section_size) == plain.plan(trinkets)
 }
 
 test "numbers and names of every length" {
   grams = 10.pow(each(0..=5)) + each(-1, 0)
   name = "x".repeat(each(1, 30, 31, 32, 33, 5000))
   trinkets: List<(Text, Int)> = [(name, max(grams, 1)), ("bead", 1), (name, 7)]
-  expect plan_of(trinkets.map(trinket => (trinket.0[..], trinket.1))) == plain.plan(trinkets)
+  expect plan_of(trinkets) == plain.plan(trinkets)
 }
 
 // The last three doublings are too heavy for one trinket, so they take two, four and eight.
@@ -121,7 +119,10 @@ test "so are up to twelve trinkets of any scale, unless their drawer is refused"
   var rng = random.new(seed)
   scale = 10.pow(rng.between(0, 12))
   weights = List.filled_by(rng.between(2, 12), _ => rng.between(1, scale))
-  _ = drawer.parse(weights.map(grams => "bead: {grams}\n").join("").into_bytes()) catch _ { return }
+  _ = drawer.parse(drawer_text(weights.map(grams => ("bead", grams))).into_bytes()) catch _ {
+    return
+  }
+
   expect_little_memory(weights)
 }
 

@@ -1,9 +1,10 @@
 import ./plain
+import ./samples { numbered }
 import ./shapes { Shape }
 
 // Gathers a subset, and expects the plain version's, or none if no subset makes the target.
 fn expect_plain_subset(weights: [Int], target: Int, place: Place) {
-  trinkets = List.filled_by(weights.size, i => Trinket { name_at: i, grams: weights[i] })
+  trinkets = numbered(weights)
   var group = copy trinkets
   cut = gather(edit group, weights.sum(), target, place)
   if not plain.can_make(weights, target) {

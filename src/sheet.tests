@@ -1,10 +1,10 @@
 import random
 import ./plain
+import ./samples { drawer_text_with_widths }
 import ./shapes { Shape }
 
 fn sheet_of(trinkets: [(Text, Int, Int)], settings: Settings) -> Text? {
-  contents = trinkets.map(((name, grams, width)) => "{name}: {grams}, {width} mm\n").join("")
-  parsed = drawer.parse(contents.into_bytes(), :needed(none))
+  parsed = drawer.parse(drawer_text_with_widths(trinkets).into_bytes(), :needed(none))
   sheet = design(parsed.trinkets, parsed.grams, parsed.widths, settings) catch _ { return none }
   sheet.write(parsed.names)
 }

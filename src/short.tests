@@ -1,10 +1,9 @@
 import ./plain
+import ./samples { numbered }
 
 type Weight = Int where 1 <= it <= 2000
 type Group = List<Weight> where it.size <= 10
 type Bit = Int where 0 <= it < bits_in_64
-
-fn trinkets(weights: [Int]) -> List<Trinket> { weights.map(grams => Trinket { name_at: 0, grams }) }
 
 // Compares each search of a vector of `n` words with one that asks about a total at a time.
 fn expect_plain_answers<n>(weights: [Int], bit: Bit) {
@@ -14,15 +13,15 @@ fn expect_plain_answers<n>(weights: [Int], bit: Bit) {
   back_made = plain.totals(back, length)
   bits = List.filled_by(length, total => total)
 
-  expect largest_total<n>(trinkets(weights), bit)
+  expect largest_total<n>(numbered(weights), bit)
     == bits[..bit + 1].find_last_where(total => plain.has(whole_made, total))
-  expect largest_share<n>(trinkets(front), trinkets(back), bit) == bits[..bit + 1].find_last_where(
+  expect largest_share<n>(numbered(front), numbered(back), bit) == bits[..bit + 1].find_last_where(
     share => plain.has(front_made, share) and plain.has(back_made, bit - share)
   )
-  expect smallest_in_both<n>(trinkets(front), 0, trinkets(back), bit) == bits.find_where(
+  expect smallest_in_both<n>(numbered(front), 0, numbered(back), bit) == bits.find_where(
     total => total >= bit and plain.has(front_made, total) and plain.has(back_made, total - bit)
   )
-  expect smallest_in_both<n>(trinkets(front), bit, trinkets(back), 0) == bits.find_where(
+  expect smallest_in_both<n>(numbered(front), bit, numbered(back), 0) == bits.find_where(
     total => total >= bit and plain.has(front_made, total - bit) and plain.has(back_made, total)
   )
 }

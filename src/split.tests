@@ -1,11 +1,12 @@
 import random
 import ./plain { SmallGroup }
+import ./samples { numbered }
 import ./shapes { Shape }
 import ./trinket { weigh }
 
 // Says of each weight whether it was put on the lighter side, and checks the order of both sides.
 fn lighter_side(weights: [Int]) -> List<Bool> {
-  trinkets = List.filled_by(weights.size, i => Trinket { name_at: i, grams: weights[i] })
+  trinkets = numbered(weights)
   var group = copy trinkets
   (cut, grams) = lighter_side_first(edit group, weights.sum())
   (left, right) = (group[..cut], group[cut..])
