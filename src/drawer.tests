@@ -1,7 +1,10 @@
 import sim
+import ./plain_reader { Reading, is_refused_in_name, looks_empty, marks }
 import ./samples { drawer_text }
 
 const key: (Text, Int) = ("brass key", 30)
+
+type AllowedWeight = Int where 1 <= it <= 100_000
 
 // Returns the name and weight of each trinket.
 fn listed(contents: [u8]) -> List<(Text, Int)> {
@@ -16,25 +19,27 @@ fn listed_widths(contents: [u8], fallback: Width? = none) -> List<Int> {
   drawer.trinkets.map(trinket => Int(drawer.widths.get(trinket.name_at) else panic("no width")))
 }
 
-const marks = ['\u{200e}', '\u{200f}', '\u{61c}']
-
-// True if there's nothing but direction marks and spaces, which may have no width.
-fn looks_empty(bytes: [u8]) -> Bool {
-  bytes.utf8_lossy()
-    .char_list()
-    .all(
-      c => c.is_space() or c is '\u{200b}'..='\u{200d}' | '\u{2060}' | '\u{feff}' or marks.has(c)
-    )
+fn reading(contents: [u8]) -> Reading {
+  Reading.accepted(listed(contents)) catch mistake { Reading.refused(mistake) }
 }
 
-// These are the control characters, the line and paragraph separators, the characters that set the
-// direction of a stretch of text, and the private ones that stand for a file name's invalid bytes.
-table is_refused_in_name(code: Int) -> Bool {
-  0..=0x1f or 0x7f..=0x9f            => true
-  0x2028 or 0x2029                   => true
-  0x202a..=0x202e or 0x2066..=0x2069 => true
-  0x10fe80..=0x10feff                => true
-  else                               => false
+// Tries a drawer that ends in a newline both as it is, and padded so that even its last lines may
+// be read the quick way.
+fn each_way(contents: Str) -> Text { contents + each("", quick_line.padding) }
+
+// The lines after it make the drawer long enough for this one to be read the quick way.
+fn before_beads(line: [u8]) -> List<u8> { concat([line, "\n", "bead: 12\n".repeat(8)]) }
+
+fn expect_plain_reading(line: [u8]) {
+  contents = before_beads(line)
+  expect reading(contents) == plain_reader.reading(contents)
+}
+
+// Tries each way to write a line with this weight.
+fn each_spelling(digits: Str) -> Text {
+  start = each("anvil: ", "anvil:", " enclume dorée :\u{a0}")
+  zeros = "0".repeat(each(0, 2, 3, 100))
+  each_way("{start}{zeros}{digits}{each("", "g", " g\r")}\n")
 }
 
 test "a weight may have a unit, and spaces around it" {
@@ -58,7 +63,7 @@ test "a name can have any printable text but a plain colon" {
 
 test "a second colon is the mistake whatever else is wrong, unless the line isn't UTF-8" {
   line = each("clock, stuck at 10:15: 40", "::", ":a: 4", "a::4", "a: 4:", "a:b: 0", "a: 1\rb: 2\r")
-  expect listed("{line}\n{" ".repeat(each(0, 80))}") fails :in_line(1, :many_colons)
+  expect listed(each_way("{line}\n")) fails :in_line(1, :many_colons)
   expect parse([0xff, ':', ':', '4']) fails :in_line(1, :not_utf8)
 }
 
@@ -74,13 +79,6 @@ test "a mistake is reported with its line, counting blank ones" {
   expect parse("\u{1b}[2Jbead: 4") fails :in_line(1, :unprintable('\u{1b}'))
   expect parse("a\rb: 2\r") fails :in_line(1, :unprintable('\r'))
   expect parse([0xff, ':', '4']) fails :in_line(1, :not_utf8)
-}
-
-// Some of these are read the quick way, which takes the spaces at the end.
-fn each_spelling(digits: Str) -> Text {
-  start = each("anvil: ", "anvil:", " enclume dorée :\u{a0}")
-  zeros = "0".repeat(each(0, 2, 3, 100))
-  "{start}{zeros}{digits}{each("", "g", " g\r")}\n{" ".repeat(each(0, 80))}"
 }
 
 test "a trinket may weigh from 1 to 100000 g, however that's written" {
@@ -101,18 +99,18 @@ test "so is a heavier one, however many digits it has" {
 
 test "a line may end with a width" {
   end = each(" g, 40 mm", "g,40mm", ", 40mm", " ,40 mm", " g ,\t0040\u{a0}mm \r")
-  contents = "brass key: 30{end}\n{" ".repeat(each(0, 80))}"
+  contents = each_way("brass key: 30{end}\n")
   expect listed(contents) == [key]
   expect listed_widths(contents) == [40]
 }
 
 test "each trinket keeps its own width, and the fallback is for those with none" {
-  contents = "bead: 3, 1 mm\nbead: 3\n\n  bead: 3, 10000 mm\n bead: 3\n{" ".repeat(each(0, 80))}"
+  contents = each_way("bead: 3, 1 mm\nbead: 3\n\n  bead: 3, 10000 mm\n bead: 3\n")
   expect listed_widths(contents, 50) == [1, 50, 10_000, 50]
 }
 
 test "with no fallback, a missing width is reported in its turn" {
-  padding = " ".repeat(each(0, 80))
+  padding = each("", quick_line.padding)
   expect listed_widths("a: 9, 4 mm\n\nb: 22\nc: 0, 9 mm\n{padding}") fails :in_line(3, :no_width)
   expect listed_widths("a: 9, 4 mm\n\nc: 0, 9 mm\nb: 22\n{padding}") fails :in_line(3, :weightless)
   expect listed_widths("c: 0\n{padding}") fails :in_line(1, :weightless)
@@ -159,8 +157,6 @@ test "a weight keeps its limits when a width follows, and is checked first" {
 
 test "an empty drawer is refused" { expect parse(each("", "\n \n")) fails :no_trinkets }
 
-type AllowedWeight = Int where 1 <= it <= 100_000
-
 test "what's written is read back" (weights: List<AllowedWeight>) {
   trinkets = [key] + weights.map(n => ("bead {n}", Int(n)))
   expect listed(drawer_text(trinkets)) == trinkets
@@ -174,7 +170,7 @@ test "a damaged drawer is refused, or has a trinket for each line" (position: u8
 }
 
 // The lines are of both the kinds that are read quickly and those that aren't. Any of them may be
-// run into the next, and the spaces at the end let even the last be read the quick way.
+// run into the next, and the padding lets even the last be read the quick way.
 test "a drawer is read in full, or refused at the first line that has two trinkets" (_seed: u16) {
   var contents = "", trinkets = List<(Text, Int)>(), first_joined: Int? = none
   for line_number in 0..1 + Sim.below(6) {
@@ -190,90 +186,13 @@ test "a drawer is read in full, or refused at the first line that has two trinke
     trinkets.push((name, grams))
   }
 
-  contents.add(sim.one_of(["", "\n", "\n{" ".repeat(80)}"]))
+  contents.add(sim.one_of(["", "\n", "\n{quick_line.padding}"]))
   trace(contents)
   if first_joined is some(number) {
     expect reading(contents) == :refused(:in_line(number, :many_colons))
   } else {
     expect listed(contents) == trinkets
   }
-}
-
-// What a drawer is read as.
-type Reading = accepted(List<(Text, Int)>) | refused(Mistake)
-
-fn reading(contents: [u8]) -> Reading {
-  Reading.accepted(listed(contents)) catch mistake { Reading.refused(mistake) }
-}
-
-// The plain version treats every line alike, and copies each name.
-fn plain_reading(contents: [u8]) -> Reading {
-  var trinkets = List<(Text, Int)>()
-  for index, line in (contents.strip_prefix("\u{feff}") else contents).split('\n').list() {
-    if looks_empty(line) { continue }
-    trinket = plain_trinket(line) catch problem { return :refused(:in_line(index + 1, problem)) }
-    trinkets.push(trinket)
-  }
-
-  if trinkets.is_empty() { :refused(:no_trinkets) } else { :accepted(trinkets) }
-}
-
-fn plain_trinket(line: [u8]) -> (Text, Int) {
-  text = line.utf8() else fail Problem.not_utf8
-  if line.count(byte => byte == ':') > 1 { fail Problem.many_colons }
-  (before, some(after)) = text.cut_last(':') else fail Problem.no_colon
-  name = unicode.trim(before)
-  if looks_empty(name) { fail Problem.no_name }
-  if name.char_list().first_where(c => is_refused_in_name(Int(c))) is some(c) {
-    fail Problem.unprintable(c)
-  }
-
-  comma = after.find(',') else return (name, plain_grams(after))
-  if 0 < comma < after.size - 1 and after[comma - 1].is_digit() and after[comma + 1].is_digit() {
-    fail Problem.not_whole_grams
-  }
-
-  grams = plain_grams(after[..comma])
-  _ = plain_width(after[comma + 1..])
-  (name, grams)
-}
-
-fn plain_width(text: Str) -> Int {
-  var chars = unicode.trim(text).char_list()
-  if chars.pop() != 'm' or chars.pop() != 'm' { fail Problem.not_whole_mm }
-  while chars.last() is some(c) and c.is_space() { _ = chars.pop() }
-  if chars.is_empty() or chars.any(c => c is not '0'..='9') { fail Problem.not_whole_mm }
-
-  var width = 0
-  for c in chars {
-    width = width * 10 + (Int(c) - 0x30)
-    if width > 10_000 { fail Problem.width_range }
-  }
-
-  if width == 0 { fail Problem.width_range }
-  width
-}
-
-fn plain_grams(text: Str) -> Int {
-  var chars = unicode.trim(text).char_list()
-  if chars.last() == 'g' { _ = chars.pop() }
-  while chars.last() is some(c) and c.is_space() { _ = chars.pop() }
-  if chars.is_empty() or chars.any(c => c is not '0'..='9') { fail Problem.not_whole_grams }
-
-  var grams = 0
-  for c in chars {
-    grams = grams * 10 + (Int(c) - 0x30)
-    if grams > 100_000 { fail Problem.too_heavy }
-  }
-
-  if grams == 0 { fail Problem.weightless }
-  grams
-}
-
-// The lines after it make the drawer long enough for this one to be read the quick way.
-fn expect_plain_reading(line: [u8]) {
-  contents = concat([line, "\n", "bead: 12\n".repeat(8)])
-  expect reading(contents) == plain_reading(contents)
 }
 
 // These ranges take in every character that's blank or refused.
@@ -299,19 +218,13 @@ test "a direction mark is read as a zero-width space is, anywhere in a line" {
   mark = "{each(marks)}"
   for at in 0..=line.size {
     if not line.is_boundary(at) { continue }
-    contents = "{line[..at]}\u{200b}{line[at..]}\n{"bead: 12\n".repeat(8)}"
+    contents = before_beads("{line[..at]}\u{200b}{line[at..]}")
     expect reading(contents.replace("\u{200b}", mark)) == match reading(contents) {
       :accepted(trinkets) =>
         :accepted(trinkets.map(((name, grams)) => (name.replace("\u{200b}", mark), grams)))
       :refused(mistake) => :refused(mistake)
     }
   }
-}
-
-test "ordinary lines are read the quick way" {
-  line = each("key: 30", "key:30", "key: 30 g", "key: 030g\r", "key: 30 g\r")
-  expect quick_line.parse("{line}\n{" ".repeat(80)}")
-    == quick_line.QuickLine { size: line.size, name_size: 3, grams: 30 }
 }
 
 test "a line with any one byte changed is read as the plain version reads it" {
@@ -332,7 +245,7 @@ test "so is any line with a width" (_seed: u16) {
   trace(line)
   expect_plain_reading(line)
   if reading(line) is :accepted(_) and line.cut(',').1 is some(written) {
-    expect listed_widths(line) == [plain_width(written)]
+    expect listed_widths(line) == [plain_reader.width_in(written)]
   }
 }
 
