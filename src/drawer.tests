@@ -86,12 +86,12 @@ test "a trinket may weigh from 1 to 100000 g, however that's written" {
   expect listed(each_spelling("{grams}")).map(trinket => trinket.1) == [grams]
 }
 
-test "a lighter one is refused" {
+test "a trinket of 0 g is refused, however that's written" {
   expect listed(each_spelling("0")) fails :in_line(1, :weightless)
 }
 
 // The last would be 30 if it wrapped around in 64 bits.
-test "so is a heavier one, however many digits it has" {
+test "a trinket over 100000 g is refused, however many digits its weight has" {
   digits =
     each("100001", "99999999", "9223372036854775807", "9223372036854775808", "18446744073709551646")
   expect listed(each_spelling(digits)) fails :in_line(1, :too_heavy)
@@ -139,7 +139,7 @@ test "a width that isn't whole millimetres is refused" {
 }
 
 // The last would be 30 if it wrapped around in 64 bits.
-test "so is one that isn't from 1 to 10000 mm" {
+test "a width that isn't from 1 to 10000 mm is refused" {
   digits = each("0", "000", "10001", "65566", "18446744073709551646")
   expect listed("cork: 9 g, {digits} mm") fails :in_line(1, :width_range)
 }
@@ -157,7 +157,9 @@ test "a weight keeps its limits when a width follows, and is checked first" {
 
 test "an empty drawer is refused" { expect parse(each("", "\n \n")) fails :no_trinkets }
 
-test "what's written is read back" (weights: List<AllowedWeight>) {
+test "the names and weights that are written in a drawer are read back" (
+  weights: List<AllowedWeight>,
+) {
   trinkets = [key] + weights.map(n => ("bead {n}", Int(n)))
   expect listed(drawer_text(trinkets)) == trinkets
 }
@@ -236,7 +238,7 @@ test "a line with any one byte changed is read as the plain version reads it" {
   }
 }
 
-test "so is any line with a width" (_seed: u16) {
+test "any line with a width is read as the plain version reads it" (_seed: u16) {
   weight = sim.one_of(["", "0", "7", "0030", "7g", "7 g", "100001", "1,250"])
   comma = sim.one_of([",", ", ", ", ", " ,", " , ", ",\u{a0}", ",,", " "])
   width = sim.one_of(["", "0", "040", "10000", "10001", "4 0", "{Sim.below(2000)}"])
@@ -249,14 +251,14 @@ test "so is any line with a width" (_seed: u16) {
   }
 }
 
-test "so are lines and numbers of every length" {
+test "lines and numbers of every length are read as the plain version reads them" {
   digits = "90817263549081726354"[..each(0, 1, 2, 3, 4, 5, 6, 7, 8, 9, 19, 20)]
   for size in 0..70 {
     expect_plain_reading("{"x".repeat(size)}: {digits}{if size % 3 == 0 { "" } else { " g\r" }}")
   }
 }
 
-test "so is any line" (_seed: u16) {
+test "any line without a width is read as the plain version reads it" (_seed: u16) {
   name = sim.one_of(["", " ", "key", " key", "key ", "a:b", ":", "g", "clé", "\u{a0}key", "k\t"])
   colon = sim.one_of([":", ": ", ": ", ":  ", ":\t", "::", ""])
   weight =

@@ -79,7 +79,8 @@ test "a bad value for an option is a wrong command line" with scenarios {
   })
 }
 
-test "a missing file, a wrong command line and a call for help" with scenarios {
+test "a missing file or a second drawer exits with 2, and --help shows a drawer's line"
+    with scenarios {
   with_tool(() => {
     expect run_command("x")
       == CommandResult { exit_code: 2, stderr: "mobile: \"x\": no such file or folder\n" }

@@ -35,7 +35,7 @@ test "every arm balances and is as even as the best of all subsets" (group: Smal
   expect_good_mobile(group.map(weight => Int(weight)))
 }
 
-test "ties, and weights that double so that every split is lopsided" {
+test "equal weights, and weights that double, are hung evenly and in balance" {
   expect_good_mobile(List.filled(each(2..10), 7))
   expect_good_mobile(List.filled_by(10, i => 1 << i))
 }

@@ -9,14 +9,14 @@ test "every number below twice the table's size is written as it is" {
   for number in 0..2 * numerals.size { expect_numeral(number) }
 }
 
-test "so is a number of any size" (bits: u64) { expect_numeral(Int(bits >> 1)) }
+test "a number of any size is written as it is" (bits: u64) { expect_numeral(Int(bits >> 1)) }
 
-test "so are the first and last numbers of each length" {
+test "the first and last numbers of each length are written as they are" {
   expect_numeral(10.pow(each(0..=18)) + each(-1, 0))
 }
 
 // It would take millions of trinkets to reach these through a plan.
-test "the percentage of an arm with a huge load" {
+test "the percentage of an arm with a huge load is rounded to the nearest tenth" {
   expect thousandths(Int.max_value() - 1, Int.max_value()) == 1000
   scale = 1 << each(35, 36, 37, 58)
   expect thousandths(9 * scale, 16 * scale) == 562

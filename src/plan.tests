@@ -43,7 +43,7 @@ fn expect_plain_plan(weights: [Int], section_size: Int) {
   expect plan_of(trinkets, section_size) == plain.plan(trinkets)
 }
 
-test "numbers and names of every length" {
+test "numbers and names of every length are drawn as the plain version draws them" {
   grams = 10.pow(each(0..=5)) + each(-1, 0)
   name = "x".repeat(each(1, 30, 31, 32, 33, 5000))
   trinkets: List<(Text, Int)> = [(name, max(grams, 1)), ("bead", 1), (name, 7)]
@@ -51,7 +51,7 @@ test "numbers and names of every length" {
 }
 
 // The last three doublings are too heavy for one trinket, so they take two, four and eight.
-test "weights that double, so that the margin is wider than a block" {
+test "a margin that's wider than a block is drawn whole" {
   weights = List.filled_by(17, i => 1 << i) + List.filled(2 + 4 + 8, 1 << 16)
   expect plan_of(weights.map(grams => ("bead", grams))).contains("│ ".repeat(18))
   expect_plain_plan(weights, each(1, 2, 256))
@@ -106,7 +106,7 @@ test "two thousand trinkets are hung in a megabyte" {
 
 // Most drawers never need a whole vector. Here every total is a multiple of 3 or one more, and half
 // is neither, so all the searches have to run to their ends.
-test "so are two thousand that can't be split in half" {
+test "two thousand trinkets that can't be split in half are hung in a megabyte" {
   set_time_limit(120s)
   var rng = random.new(1)
   var weights = List.filled_by(1998, _ => 3 * rng.between(1, 333))
@@ -115,7 +115,7 @@ test "so are two thousand that can't be split in half" {
   expect_little_memory(weights)
 }
 
-test "so are up to twelve trinkets of any scale, unless their drawer is refused" (seed: u64) {
+test "up to twelve trinkets of any scale are refused, or hung in a megabyte" (seed: u64) {
   var rng = random.new(seed)
   scale = 10.pow(rng.between(0, 12))
   weights = List.filled_by(rng.between(2, 12), _ => rng.between(1, scale))
@@ -126,6 +126,6 @@ test "so are up to twelve trinkets of any scale, unless their drawer is refused"
   expect_little_memory(weights)
 }
 
-test "so are three heavy trinkets whose heaviest isn't listed first" {
+test "three heavy trinkets whose heaviest isn't listed first are hung in a megabyte" {
   expect_little_memory([40_000, 80_000, 100_000])
 }

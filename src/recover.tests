@@ -18,7 +18,7 @@ fn expect_plain_subset(weights: [Int], target: Int, place: Place) {
   expect cut == first.size and group == first + last
 }
 
-test "it breaks ties as the plain version does, for every target in a group of up to eight" {
+test "gather breaks ties as the plain version does, for every target among up to eight trinkets" {
   set_time_limit(120s)
   size = each(1..=8)
   for code in 0..1 << size {
@@ -29,7 +29,7 @@ test "it breaks ties as the plain version does, for every target in a group of u
 
 type GroupSize = Int where 1 <= it <= 40
 
-test "it picks the plain version's subset, or finds that there's none" (
+test "gather picks the plain version's subset, or finds that there's none" (
   shape: Shape,
   size: GroupSize,
   seed: u16,
@@ -47,7 +47,7 @@ test "the heaviest trinkets fit in a lane" {
 }
 
 // These are too heavy for a short vector, and have too few totals for the first search to find one.
-test "a search that has to widen" {
+test "a search that has to widen finds the plain version's subset" {
   weights =
     shapes.weights(each(Shape.heavy, Shape.nearly_equal), each(9, 14, 40), 2).map(w => w + 3000)
   expect_plain_subset(weights, weights[1..].sum() / 2, :start)
@@ -56,7 +56,7 @@ test "a search that has to widen" {
 
 // The weights are over twice the target in all, so it's the target that picks the vector. Only the
 // front can make it if `share` is all of it, and only the back if that's 0.
-test "targets at which one length of vector gives way to the next" {
+test "a target is gathered where one length of vector gives way to the next" {
   target = each(short.bits_in_16, short.bits_in_32, short.bits_in_64) + each(-1, 0, 1)
   share = each(0, 1, 64, target - 1, target)
   (front, back) = (weights_making(share), weights_making(target - share))
@@ -70,7 +70,7 @@ fn weights_making(total: Int) -> List<Int> {
 }
 
 // A heavy target is still found with a short vector if the front weighs nearly the same.
-test "a front that's heavier or lighter than the target by about the longest short vector" {
+test "a target is gathered when it and the front differ by about the longest short vector" {
   excess = each(-1, 1) * (short.bits_in_64 + each(-2, -1, 0, 1))
   (front, left_out) = ([9000, 1, 9001, 4095, 9003], each(0, 1, 4095, 4096))
   target = front.sum() - excess

@@ -87,7 +87,7 @@ test "a length doesn't go down to leave no room for a knot, or no rod" {
   expect cut_for(Load.of_trinket(10, 35), Load.of_trinket(91, 45), 10) == 60
 }
 
-test "the limit goes by the rod as it's cut" {
+test "the limit of 100000 mm goes by the rod as it's cut" {
   (bead, anvil) = (Load.of_trinket(1, 30), Load.of_trinket(19_999, 30))
   expect cut_for(bead, anvil, 1000) == 100_000
   expect cut_for(bead, anvil, 60) is none
@@ -102,7 +102,7 @@ fn any_scale(edit rng: random.Rng, most: Int) -> Int {
   rng.between(1, most >> rng.below(most.bit_width()))
 }
 
-test "the length is the first that fits, for loads and rods of any scale" (seed: u64) {
+test "a rod's length is the first that fits, for loads and rods of any scale" (seed: u64) {
   var rng = random.new(seed)
   left = load(any_scale(edit rng, 1 << 40), any_scale(edit rng, 70_000))
   right = load(any_scale(edit rng, 1 << 40), any_scale(edit rng, 70_000))

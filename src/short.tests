@@ -33,14 +33,14 @@ fn expect_plain_answers_at_each_length(weights: [Int], bit: Bit) {
   expect_plain_answers<64>(weights, bit)
 }
 
-test "it gives the plain version's answers" (group: Group, bit: Bit) {
+test "a short vector gives the plain version's answers" (group: Group, bit: Bit) {
   weights = group.map(weight => Int(weight))
   expect_plain_answers<16>(weights, bit % bits_in_16)
   expect_plain_answers<32>(weights, bit % bits_in_32)
   expect_plain_answers<64>(weights, bit)
 }
 
-test "shifts to the edge of a word, of eight words and of the shortest vector" {
+test "a short vector is right after a shift to the edge of a word, of eight words or of sixteen" {
   weight = each(1, 63, 64, 65, 511, 512, 513, 1023, 1024, 100_000)
   expect_plain_answers_at_each_length(
     [weight, 2, 61, 300, weight, 450],
@@ -49,7 +49,7 @@ test "shifts to the edge of a word, of eight words and of the shortest vector" {
 }
 
 // The first three trinkets of each half have their bits set directly, and the rest are shifted.
-test "a weight at the end of each vector, whether it's set directly or shifted" {
+test "a weight at the end of a short vector is counted, whether it's set directly or shifted" {
   length = each(bits_in_16, bits_in_32, bits_in_64)
   weight = length + each(-513, -65, -64, -2, -1, 0, 1)
   weights = each([weight, 1, 64, 450, weight, 1, 63, 513], [1, 64, 450, weight, 1, 63, 513, weight])

@@ -27,7 +27,7 @@ fn difference(weights: [Int]) -> Int {
   total
 }
 
-test "it finds the split that dealing out the heaviest first would miss" {
+test "the split is found that dealing out the heaviest first would miss" {
   expect lighter_side([8, 7, 6, 5, 4]) == [true, true, false, false, false]
 }
 
@@ -40,7 +40,7 @@ test "a split is as even as the best of all subsets" (group: SmallGroup) {
   expect difference(weights) == plain.least_difference(weights)
 }
 
-test "so is the split of any four weights of up to 6 g" {
+test "any four weights of up to 6 g are split as evenly as they can be" {
   for code in 0..6.pow(4) {
     weights = List.filled_by(4, i => code / 6.pow(i) % 6 + 1)
     expect difference(weights) == plain.least_difference(weights)
@@ -48,7 +48,7 @@ test "so is the split of any four weights of up to 6 g" {
 }
 
 // Few of these can be split evenly, so the best total is far from half.
-test "so is the split of a few heavy weights" (seed: u16) {
+test "a few heavy weights are split as evenly as they can be" (seed: u16) {
   var rng = random.new(seed)
   weights = List.filled_by(rng.between(2, 8), _ => rng.between(1, 20_000))
   expect difference(weights) == plain.least_difference(weights)
@@ -75,22 +75,22 @@ fn expect_plain_split(weights: [Int]) {
 
 type GroupSize = Int where 2 <= it <= 100
 
-test "it picks the same split as the plain version" (shape: Shape, size: GroupSize, seed: u16) {
+test "a group gets the plain version's split" (shape: Shape, size: GroupSize, seed: u16) {
   expect_plain_split(shapes.weights(shape, size, seed))
 }
 
-test "it does so for any three weights of up to 6 g, which have every kind of tie" {
+test "three weights of up to 6 g get the plain version's split, with every kind of tie" {
   for code in 0..6.pow(3) {
     expect_plain_split(List.filled_by(3, i => code / 6.pow(i) % 6 + 1))
   }
 }
 
-test "it does so for each shape of drawer" {
+test "each shape of drawer gets the plain version's split" {
   expect_plain_split(shapes.weights(each(Shape.all), each(5, 8, 9, 16, 17, 33, 70), 1))
 }
 
 // The best split is `below` grams short of half, so it's the last bit or near the last word.
-test "halves at which one length of vector gives way to the next" {
+test "the best split is found where one length of vector gives way to the next" {
   half = each(short.bits_in_16, short.bits_in_32, short.bits_in_64) + each(-1, 0, 1)
   (below, odd) = (each(0, 1, 63, 64), each(0, 1))
   weights = [200, half + below + odd - 500, 500, half - below - 200]

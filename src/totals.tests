@@ -45,26 +45,26 @@ test "each weight is used at most once" {
     == [0, 3, 5, 8, 10, 13]
 }
 
-test "it finds the same totals as the plain version" (
+test "the long vector has the plain version's totals" (
   weights: List<SmallGrams>,
   limit: SmallLimit,
 ) {
   expect_plain_totals(weights.map(weight => Grams(weight)), limit)
 }
 
-test "shifts and limits at the edge of a word, or of eight words" {
+test "the totals are right for shifts and limits at the edge of a word, or of eight words" {
   weight = each(1, 63, 64, 65, 128, 511, 512, 513)
   expect_plain_totals([weight, 2, 61, 300, weight, 450, 577], each(575, 576, 1087, 1088, 2500))
 }
 
 // Weights are sorted, so it takes many light ones for a shift to read words next to those it
 // changes.
-test "a short shift of a long vector" {
+test "a short shift of a long vector uses no weight twice" {
   lightest = each(37, 64, 101)
   expect_plain_totals(List.filled_by(40, i => Grams(lightest + i)), 4200)
 }
 
-test "equal weights, which are bundled" {
+test "equal weights make the same totals when they're bundled" {
   expect_plain_totals(List.filled(40, Grams(each(37, 64, 101))), 4200)
   expect_plain_totals(List.filled(each(1..=16), Grams(7)) + [14, 3], each(30, 130))
 }

@@ -51,7 +51,7 @@ test "direction marks are printed as written, and change nothing else" (
   })
 }
 
-test "a refused sheet gives names as they were written, too" with scenarios {
+test "a refused sheet gives names as they were written" with scenarios {
   (light, heavy) =
     ("\u{200e}perle \"dorée\"\u{200b}", "{"סדן\u{61c}".repeat(each(1, 500))}\u{200f}")
   with_tool(() => {

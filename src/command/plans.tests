@@ -50,7 +50,7 @@ test "a pivot that would round to the end of its arm is said to be over 99.9%" w
   })
 }
 
-test "one that's just short of 99.95% is rounded as usual" with scenarios {
+test "a pivot that's just short of 99.95% is rounded as usual" with scenarios {
   expected = """
     3 trinkets, 101999 g in all.
     {plain.legend}

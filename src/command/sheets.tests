@@ -2,7 +2,7 @@
 import server/scenarios { CommandResult, run_command, write_file }
 import ../main { with_tool }
 
-test "a build sheet, with a width for the trinket that gives none" with scenarios {
+test "a sheet uses --width for the trinket that gives none" with scenarios {
   input = "cork: 9 g, 40 mm\npine cone: 22 g, 60 mm\ngoat bell: 41\n"
   expected = """
     Arm 1: cut 60 mm, mark 42.0 mm (7/10), weighs 32.500 g
@@ -54,7 +54,7 @@ test "a sheet lists an arm's left load, then its right, and then the arm" with s
   })
 }
 
-test "a sheet with no gap, whose rods outweigh its trinkets" with scenarios {
+test "a sheet may have no gap, and rods that outweigh its trinkets" with scenarios {
   input = "feather: 2 g, 200 mm\nleaf: 3 g, 150 mm\nthimble: 6 g, 20 mm\n"
   expected = """
     Arm 1: cut 175 mm, mark 93.1 mm (33/62), weighs 15.500 g

@@ -19,7 +19,7 @@ test "an arm may be 100000 mm long" with scenarios {
   })
 }
 
-test "a longer one gets a message and no sheet" with scenarios {
+test "an arm over 100000 mm gets a message and no sheet" with scenarios {
   with_tool(() => {
     expect run_command("--build --width 30", input: "a: 1\nb: 1\nanvil: 40001\n")
       == too_long("2 trinkets (2 g) opposite anvil (40001 g)")
@@ -33,8 +33,7 @@ test "an arm that's rounded to over 100000 mm gets a message and no sheet" with 
   })
 }
 
-test "the message gives that arm's loads, each by its name or its number of trinkets"
-    with scenarios {
+test "a refused arm's loads are each given by a name or a number of trinkets" with scenarios {
   with_tool(() => {
     expect run_command(
       "--build --width 30",
@@ -43,14 +42,14 @@ test "the message gives that arm's loads, each by its name or its number of trin
   })
 }
 
-test "of two arms that are too long, it gives the one that would be made first" with scenarios {
+test "of two arms that are too long, the one that would be made first is given" with scenarios {
   with_tool(() => {
     expect run_command("--build --width 30", input: "seed: 3\nbell: 90002\nanvil: 90003\nbead: 1\n")
       == too_long("bead (1 g) opposite anvil (90003 g)")
   })
 }
 
-test "its weights leave out the rods" with scenarios {
+test "the weights of a refused arm's loads leave out the rods" with scenarios {
   input = drawer_text(List.filled_by(32, i => ("kite {i + 1}", 50)))
   with_tool(() => {
     expect run_command("--build --width 10000 --rod 25 --step 10", input: input)
