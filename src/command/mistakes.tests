@@ -70,3 +70,10 @@ test "a lone trinket needs a width too, and gets the plain plan" with scenarios 
     expect run_command("--build", input: "cork: 9\n") == mistake_in_line(1, no_width)
   })
 }
+
+test "a drawer of blank lines gets a message and no sheet" with scenarios {
+  with_tool(() => {
+    expect run_command("--build", input: "\n \n")
+      == CommandResult { exit_code: 1, stderr: "mobile: the drawer has no trinkets\n" }
+  })
+}

@@ -76,3 +76,52 @@ test "widths don't change the plain plan, but a wrong one is a mistake" with sce
       == mistake_in_line(1, "a trinket's width has to be from 1 to 10000 mm")
   })
 }
+
+test "ten heavy trinkets with no even split get the nearest one" with scenarios {
+  input = "anchor: 18113\nship's bell: 12407\nporthole: 7351\nchain: 9929\nblock: 3187\n"
+    + "lantern: 4261\noar: 5003\nbuoy: 15649\ncleat: 1277\nwheel: 11083\n"
+  expected = """
+    10 trinkets, 88260 g in all.
+    {plain.legend}
+
+    ┬ pivot at 11033/22065 (50.0%): 44128 g × 11033 = 44132 g × 11032
+    ├─┬ pivot at 5779/11032 (52.4%): 21012 g × 5779 = 23116 g × 5253
+    │ ├─┬ pivot at 11083/21012 (52.7%): 9929 g × 11083 = 11083 g × 9929
+    │ │ ├── chain: 9929 g
+    │ │ └── wheel: 11083 g
+    │ └─┬ pivot at 18113/23116 (78.4%): 5003 g × 18113 = 18113 g × 5003
+    │   ├── oar: 5003 g
+    │   └── anchor: 18113 g
+    └─┬ pivot at 22945/44132 (52.0%): 21187 g × 22945 = 22945 g × 21187
+      ├─┬ pivot at 15649/21187 (73.9%): 5538 g × 15649 = 15649 g × 5538
+      │ ├─┬ pivot at 4261/5538 (76.9%): 1277 g × 4261 = 4261 g × 1277
+      │ │ ├── cleat: 1277 g
+      │ │ └── lantern: 4261 g
+      │ └── buoy: 15649 g
+      └─┬ pivot at 12407/22945 (54.1%): 10538 g × 12407 = 12407 g × 10538
+        ├─┬ pivot at 7351/10538 (69.8%): 3187 g × 7351 = 7351 g × 3187
+        │ ├── block: 3187 g
+        │ └── porthole: 7351 g
+        └── ship's bell: 12407 g
+
+    """
+  with_tool(() => {
+    expect run_command("", input: input) == CommandResult { stdout: expected }
+  })
+}
+
+test "a plan has just the names, however long they are and whatever is around them" with scenarios {
+  input = "\u{feff}#2 pencil: 7\r\n\u{a0}\r\n  a brass key from the door of the old boathouse :9g"
+  expected = """
+    2 trinkets, 16 g in all.
+    {plain.legend}
+
+    ┬ pivot at 9/16 (56.2%): 7 g × 9 = 9 g × 7
+    ├── #2 pencil: 7 g
+    └── a brass key from the door of the old boathouse: 9 g
+
+    """
+  with_tool(() => {
+    expect run_command("-", input: input) == CommandResult { stdout: expected }
+  })
+}

@@ -138,3 +138,50 @@ test "the nearest step isn't used if the loads would come closer than the gap" w
     expect run_command("--build --step 10", input: input) == CommandResult { stdout: expected }
   })
 }
+
+test "a length goes down to a step if the loads keep the gap and the knot has room" with scenarios {
+  input = "cork: 9 g, 35 mm\nleaf: 11 g, 45 mm\n"
+  expected = """
+    Arm 1: cut 50 mm, mark 27.5 mm (11/20), weighs 20.000 g
+      left: cork: 9 g, 35 mm
+      right: leaf: 11 g, 45 mm
+    Rod: 50 mm. Turning circle: 92 mm.
+
+    """
+  with_tool(() => {
+    expect run_command("--build --step 10", input: input) == CommandResult { stdout: expected }
+  })
+}
+
+test "the nearest step isn't used if the knot would have no room" with scenarios {
+  input = "cork: 10 g, 35 mm\nkey: 91 g, 45 mm\n"
+  expected = """
+    Arm 1: cut 60 mm, mark 54.1 mm (91/101), weighs 101.000 g
+      left: cork: 10 g, 35 mm
+      right: key: 91 g, 45 mm
+    Rod: 60 mm. Turning circle: 146 mm.
+
+    """
+  with_tool(() => {
+    expect run_command("--build --step 10", input: input) == CommandResult { stdout: expected }
+  })
+}
+
+test "twin beads keep their own widths, and stay on the left when a rod makes them heavier"
+    with scenarios {
+  input = "bead: 1 g, 11 mm\nbead: 1 g, 30 mm\nbell: 3 g, 20 mm\n"
+  expected = """
+    Arm 1: cut 21 mm, mark 10.5 mm (1/2), weighs 4.100 g
+      left: bead: 1 g, 11 mm
+      right: bead: 1 g, 30 mm
+    Arm 2: cut 36 mm, mark 16.1 mm (48/107), weighs 10.700 g
+      left: arm 1
+      right: bell: 3 g, 20 mm
+    Rod: 57 mm. Turning circle: 86 mm.
+
+    """
+  with_tool(() => {
+    expect run_command("--build --rod 100 --gap 0", input: input)
+      == CommandResult { stdout: expected }
+  })
+}
