@@ -32,6 +32,16 @@ Options is cli.Cli {
   step as "--step MM"
 }
 
+// These are the defaults that the help gives. The fields can't have them, since an option that's
+// given without --build is refused even at its default.
+fn Options.settings(self) -> rod.Settings {
+  rod.Settings { gap: @gap else 10, grams_per_metre: @rod else 0, step: @step else 1 }
+}
+
+fn Options.width_use(self) -> drawer.WidthUse {
+  if @build { :needed(@width) } else { :unused }
+}
+
 fn read_drawer(path: Path?) -> List<u8> {
   if path is some(file) { io.read(file) } else { io.read_stdin() }
 }
@@ -59,47 +69,49 @@ fn print_plan(take parsed: drawer.Drawer) {
   }
 }
 
-// Returns the exit code.
-fn print_sheet(take parsed: drawer.Drawer, settings: rod.Settings) -> u8 {
+type SheetRefused { reason: Text }
+
+fn print_sheet(take parsed: drawer.Drawer, settings: rod.Settings) {
   proved require parsed.trinkets.size >= 2, parsed.grams == weight(parsed.trinkets)
   proved require drawer.all_have_widths(parsed.trinkets, parsed.widths)
 
   drawer.Drawer { names, widths, trinkets, grams } = take parsed
   designed = sheet.design(trinkets, grams, widths, settings) catch arm {
-    // io.report would escape a name's direction marks. Anything else that's unsafe to print was
-    // refused when the drawer was read.
-    _ = Stderr.write("mobile: {arm.message(names)}\n")
-    return 1
+    fail SheetRefused { reason: arm.message(names) }
   }
 
-  print(designed.write(names)) catch e {
-    return io.report(101, "mobile: the sheet is incomplete: {e}")
-  }
-
-  0
+  print(designed.write(names))
 }
 
 fn print(text: [u8]) { io.with_stdout(add => add(text)) }
+
+// This is io.report for a message that has trinkets' names, whose direction marks that would
+// escape. Anything else that's unsafe to print was refused when the drawer was read.
+fn report_as_written(code: u8, message: Str) -> u8 {
+  _ = Stderr.write("{message}\n")
+  code
+}
 
 fn main() -> u8 {
   options = cli.read<Options>("mobile") catch e { return cli.report(e) }
   path = if options.file is some(file) { file.path() } else { none }
   contents = read_drawer(path) catch e { return io.report(2, "mobile: {e}") }
-  width_use: drawer.WidthUse = if options.build { :needed(options.width) } else { :unused }
-  parsed = drawer.parse(contents, width_use) catch mistake {
+  parsed = drawer.parse(contents, options.width_use()) catch mistake {
     return io.report(1, "mobile: {system.unquoted_line(mistake.message())}")
   }
 
-  if options.build and parsed.trinkets.size > 1 {
-    settings = rod.Settings {
-      gap: options.gap else 10,
-      grams_per_metre: options.rod else 0,
-      step: options.step else 1,
+  // A sheet is a list of arms, so a lone trinket's would be empty. Its plan explains why.
+  has_arms = parsed.trinkets.size > 1
+  if options.build and has_arms {
+    print_sheet(parsed, options.settings()) catch e {
+      return match e {
+        SheetRefused(refused) => report_as_written(1, "mobile: {refused.reason}")
+        io.Error(error) => io.report(101, "mobile: the sheet is incomplete: {error}")
+      }
     }
-
-    return print_sheet(parsed, settings)
+  } else {
+    print_plan(parsed) catch e { return io.report(101, "mobile: the plan is incomplete: {e}") }
   }
 
-  print_plan(parsed) catch e { return io.report(101, "mobile: the plan is incomplete: {e}") }
   0
 }

@@ -18,7 +18,7 @@ pub type Step = Int where 1 <= it <= 1000
 pub type Length = Int where 1 <= it <= longest
 pub type Positive = Int where it >= 1
 
-pub data Settings { gap: Gap, grams_per_metre: GramsPerMetre, step: Step = 1 }
+pub data Settings { gap: Gap, grams_per_metre: GramsPerMetre, step: Step }
 
 // All that hangs from one thread. As it turns, it gets as far as `radius` from that thread. `reach`
 // is the sheet's figure for that, which is rounded up at each trinket and arm.

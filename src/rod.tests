@@ -1,7 +1,7 @@
 import random
 import ./plain
 
-const weightless = Settings { gap: 10, grams_per_metre: 0 }
+const weightless = Settings { gap: 10, grams_per_metre: 0, step: 1 }
 
 fn load(milligrams: Positive, reach: Positive) -> Load {
   Load { milligrams, reach, radius: Distance(reach, 1) }
@@ -14,7 +14,7 @@ fn Load.has_radius(self, exact: Distance) -> Bool {
 test "the rod's own weight moves the pivot toward its middle" {
   (cork, cone) = (Load.of_trinket(9, 40), Load.of_trinket(22, 60))
   expect fit(cork, cone, weightless)?.pivot == Pivot { numerator: 22, denominator: 31 }
-  rod = fit(cork, cone, Settings { gap: 10, grams_per_metre: 25 }) else panic("no rod fits")
+  rod = fit(cork, cone, Settings { ..weightless, grams_per_metre: 25 }) else panic("no rod fits")
   expect rod.length == 60 and rod.pivot == Pivot { numerator: 7, denominator: 10 }
   expect rod.loaded.milligrams == 32_500 and rod.loaded.reach == 62
 }

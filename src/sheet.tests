@@ -10,10 +10,8 @@ fn sheet_of(trinkets: [(Text, Int, Int)], settings: Settings) -> Text? {
 }
 
 test "trinkets of one name and weight keep their own widths" {
-  expect sheet_of([("perle dorée", 5, 11), ("perle dorée", 5, 90)], Settings {
-    gap: 0,
-    grams_per_metre: 1,
-  }) == """
+  settings = Settings { gap: 0, grams_per_metre: 1, step: 1 }
+  expect sheet_of([("perle dorée", 5, 11), ("perle dorée", 5, 90)], settings) == """
     Arm 1: cut 51 mm, mark 25.5 mm (1/2), weighs 10.051 g
       left: perle dorée: 5 g, 11 mm
       right: perle dorée: 5 g, 90 mm
@@ -23,10 +21,8 @@ test "trinkets of one name and weight keep their own widths" {
 }
 
 test "a left load stays on the left when its rod makes it the heavier" {
-  expect sheet_of([("a", 1, 10), ("b", 1, 10), ("c", 3, 10)], Settings {
-    gap: 0,
-    grams_per_metre: 1000,
-  }) == """
+  settings = Settings { gap: 0, grams_per_metre: 1000, step: 1 }
+  expect sheet_of([("a", 1, 10), ("b", 1, 10), ("c", 3, 10)], settings) == """
     Arm 1: cut 10 mm, mark 5.0 mm (1/2), weighs 12.000 g
       left: a: 1 g, 10 mm
       right: b: 1 g, 10 mm
@@ -39,7 +35,7 @@ test "a left load stays on the left when its rod makes it the heavier" {
 }
 
 test "an arm that's too long leaves no sheet, even if it's the last" {
-  settings = Settings { gap: 0, grams_per_metre: 0 }
+  settings = Settings { gap: 0, grams_per_metre: 0, step: 1 }
   sail: (Text, Int, Int) = ("sail", 1, 10_000)
   expect sheet_of(List.filled(16, sail), settings) is not none
   expect sheet_of(List.filled(32, sail), settings) is none
