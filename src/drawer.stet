@@ -98,7 +98,7 @@ pub simd fn parse(take contents: List<u8>, width_use: WidthUse = :unused) -> Dra
       line = text[at..].cut('\n').0
       next += line.size + 1
       proof colons_through_line(old contents, at, line)
-      if is_blank(line) { continue }
+      if is_blank_line(line) { continue }
       parse_line(line) catch problem { fail Mistake.in_line(line_number, problem) }
     }
 
@@ -118,21 +118,21 @@ pub simd fn parse(take contents: List<u8>, width_use: WidthUse = :unused) -> Dra
 
 spec fn colon_count(text: [u8]) -> Int { text.count(byte => byte == ':') }
 
-fn is_blank(line: [u8]) -> Bool {
+fn is_blank_line(line: [u8]) -> Bool {
   claim if result { colon_count(line) == 0 }
 
   text = line.utf8() else return false
   prove every i, byte in line {
-    if byte == ':' { not looks_blank(text) }
+    if byte == ':' { not is_only_spaces_and_marks(text) }
   } by {
     utf8_chars_cut(line, i)
   }
 
-  looks_blank(text)
+  is_only_spaces_and_marks(text)
 }
 
-// True if there's nothing but direction marks and spaces, which may have no width.
-fn looks_blank(text: Str) -> Bool {
+// The marks are direction marks, and the spaces may have no width.
+fn is_only_spaces_and_marks(text: Str) -> Bool {
   claim result == every n in utf8_chars(text) { is_blank_char(n) or n is 0x200e | 0x200f | 0x61c }
 
   for c in text.chars {
@@ -156,7 +156,7 @@ fn parse_line(line: [u8]) -> Entry {
   if after.has(':') { fail Problem.many_colons }
   (indent, rest) = unicode.split_prefix_where(before, c => c.is_space())
   name = unicode.trim(rest)
-  if looks_blank(name) { fail Problem.no_name }
+  if is_only_spaces_and_marks(name) { fail Problem.no_name }
   for c in name.chars {
     if c.is_unsafe_to_print() and not is_direction_mark(c) { fail Problem.unprintable(c) }
   }

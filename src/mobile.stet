@@ -3,15 +3,16 @@ import ./split
 import ./subsets
 import ./trinket { Grams, Trinket, weight }
 
-// The trinkets before `cut` hang from the left end, and the rest from the right.
+// An arm as it's planned, with no length or weight. The trinkets before `cut` hang from the left
+// end, and the rest from the right.
 pub data Arm { cut: Size, left: End, right: End }
 
 // One end of an arm. `grams` is the weight of its whole load, since arms and threads weigh nothing.
-pub data End { grams: Grams, distance: Distance }
+pub data End { grams: Grams, distance: Parts }
 
-// How far an end is from its pivot, in equal parts of that arm. Only the ratio of an arm's two
-// distances matters, so whole numbers can give it exactly.
-pub type Distance = Int where it >= 1
+// A number of equal parts of an arm. Only the ratio of its ends' distances from the pivot matters,
+// so whole numbers can give it exactly.
+pub type Parts = Int where it >= 1
 
 // The rules for an arm, in terms of the trinkets that hang from it.
 pub spec fn is_right_for(arm: Arm, group: [Trinket]) -> Bool {
@@ -85,7 +86,7 @@ pub fn hang(edit group: [Trinket], grams: Int) -> Arm {
 
 // Returns the left and right distances, in lowest terms. Each is in proportion to the weight on the
 // other side.
-fn pivot_distances(left: Grams, right: Grams) -> (Distance, Distance) {
+fn pivot_distances(left: Grams, right: Grams) -> (Parts, Parts) {
   claim left * result.0 == right * result.1
 
   // A u64's gcd is quicker than an Int's, but doesn't claim to divide them. The divisions below

@@ -15,7 +15,7 @@ import ./trinket { Trinket, weigh, weight }
 const large_group = 32
 
 // How far below the largest possible share the first search looks, in grams.
-const first_reach = 2048
+const first_span = 2048
 
 pub table Place | opposite: Place {
   start         | :end
@@ -150,14 +150,14 @@ fn long_share(front: [Trinket], front_grams: Int, back: [Trinket], target: Int) 
     subsets.total_is_in_range(front, share)
   }
 
-  var reach = min(max(first_reach, (front_grams - target).abs()), most)
+  var span = min(max(first_span, (front_grams - target).abs()), most)
   loop {
-    if share_between(front, front_grams, back, target, most - reach, most) is some(share) {
+    if share_between(front, front_grams, back, target, most - span, most) is some(share) {
       return share
     }
 
-    if reach == most { return none }
-    reach = if reach > most / 4 { most } else { reach * 4 }
+    if span == most { return none }
+    span = if span > most / 4 { most } else { span * 4 }
   }
 }
 

@@ -12,9 +12,10 @@ import ./trinket { Trinket, Width, weight }
 // What hangs from the end of an arm. Another arm is given by its index in the sheet.
 type Piece = trinket(Trinket, Width) | arm(Size)
 
-data Arm { left: Piece, right: Piece, rod: Rod }
+// An arm of the plan, with its real rod.
+data FittedArm { left: Piece, right: Piece, rod: Rod }
 
-pub type Sheet { arms: List<Arm> } where arms.size > 0
+pub type Sheet { arms: List<FittedArm> } where arms.size > 0
 
 // The trinkets that would hang from each end of the first arm that no rod fits.
 pub type ArmTooLong { left: List<Trinket>, right: List<Trinket> }
@@ -35,13 +36,13 @@ pub fn design(
     }
   }
 
-  var group = trinkets, arms = List<Arm>()
+  var group = trinkets, arms = List<FittedArm>()
   _ = add_branch(edit arms, edit group, grams, widths, settings)
   Sheet { arms }
 }
 
 // True if each arm's loads have been made before it, and its rod is right for them.
-spec fn are_right(arms: [Arm], settings: Settings) -> Bool {
+spec fn are_right(arms: [FittedArm], settings: Settings) -> Bool {
   every i, arm in arms {
     load_of(arm.left, arms[..i]) is some(left)
       and load_of(arm.right, arms[..i]) is some(right)
@@ -49,14 +50,14 @@ spec fn are_right(arms: [Arm], settings: Settings) -> Bool {
   }
 }
 
-spec fn load_of(piece: Piece, made: [Arm]) -> Load? {
+spec fn load_of(piece: Piece, made: [FittedArm]) -> Load? {
   match piece {
     :trinket(trinket, width) => Load.of_trinket(trinket.grams, width)
     :arm(index) => if index < made.size { made[index].rod.loaded } else { none }
   }
 }
 
-spec fn times_hung(piece: Piece, arms: [Arm]) -> Int {
+spec fn times_hung(piece: Piece, arms: [FittedArm]) -> Int {
   arms.count(arm => arm.left == piece) + arms.count(arm => arm.right == piece)
 }
 
@@ -74,7 +75,7 @@ spec fn supply(piece: Piece, group: [Trinket], widths: Widths, start: Int, end: 
 
 // Adds the arms that a group needs. Returns the piece that it all hangs from, and that one's load.
 fn add_branch(
-  edit arms: List<Arm>,
+  edit arms: List<FittedArm>,
   edit group: [Trinket],
   grams: Int,
   widths: Widths,
@@ -105,14 +106,14 @@ fn add_branch(
     return (:trinket(only, width), Load.of_trinket(only.grams, width))
   }
 
-  split = mobile.hang(edit group, grams)
+  planned = mobile.hang(edit group, grams)
   (left, left_load) =
-    add_branch(edit arms, edit group[..split.cut], split.left.grams, widths, settings)
+    add_branch(edit arms, edit group[..planned.cut], planned.left.grams, widths, settings)
   (right, right_load) =
-    add_branch(edit arms, edit group[split.cut..], split.right.grams, widths, settings)
+    add_branch(edit arms, edit group[planned.cut..], planned.right.grams, widths, settings)
   fitted = rod.fit(left_load, right_load, settings)
-    else fail ArmTooLong { left: group[..split.cut], right: group[split.cut..] }
-  arms.push(Arm { left, right, rod: fitted })
+    else fail ArmTooLong { left: group[..planned.cut], right: group[planned.cut..] }
+  arms.push(FittedArm { left, right, rod: fitted })
   (:arm(arms.size - 1), fitted.loaded)
 }
 

@@ -27,22 +27,22 @@ pub fn Totals.new(weights: [Grams], limit: Int) -> Totals {
 
   usable = bundles(weights, limit)
   top = min(usable.sum(), limit)
-  var words = List.filled(top / word_bits + 1, u64(0)), reach = 0
+  var words = List.filled(top / word_bits + 1, u64(0)), highest = 0
   words[0] = 1
   for i, weight in usable {
-    invariant words.size == top / word_bits + 1 and reach == min(usable[..i].sum(), top)
+    invariant words.size == top / word_bits + 1 and highest == min(usable[..i].sum(), top)
 
     // The vector has the totals of the weights so far.
     invariant every total in 0..=limit { is_set(words, total) == can_make(usable[..i], total) }
 
     spec before = words
     prove weight <= top
-    reach = min(reach + weight, top)
-    or_shifted(edit words[..reach / word_bits + 1], weight)
+    highest = min(highest + weight, top)
+    or_shifted(edit words[..highest / word_bits + 1], weight)
     prove every total in 0..=limit { is_set(words, total) == can_make(usable[..i + 1], total) } by {
       subsets.is_in_range(usable[..i], total - weight)
-      prove if total / 64 <= reach / 64 {
-        is_set(words[..reach / 64 + 1], total)
+      prove if total / 64 <= highest / 64 {
+        is_set(words[..highest / 64 + 1], total)
           == (is_set(before, total) or is_set(before, total - weight))
       }
     }

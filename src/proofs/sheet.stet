@@ -46,7 +46,7 @@ pub proof fn loads_keep_the_gap(
 
 // A trail starts at the thread that a piece hangs from, and leads down to any spot that it could
 // cover. Each step goes in any direction: across a trinket, or along a rod toward one of its ends.
-spec fn is_trail(points: [Point], piece: Piece, arms: [Arm], scale: Int) -> Bool {
+spec fn is_trail(points: [Point], piece: Piece, arms: [FittedArm], scale: Int) -> Bool {
   decreases points.size
 
   if points.size < 2 { return points.size == 1 }
@@ -87,7 +87,7 @@ proof fn stays_within_radius(
   points: [Point],
   piece: Piece,
   load: Load,
-  arms: [Arm],
+  arms: [FittedArm],
   settings: Settings,
   scale: Int,
 ) {
