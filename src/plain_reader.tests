@@ -1,7 +1,7 @@
 // A slow and obvious reader of drawers, for the tests to compare with. It shares the program's
 // kinds of mistake, but calls none of its code.
 import unicode
-import ./drawer { Mistake, Problem }
+import ./mistake { Mistake, Problem }
 
 // What a drawer is read as.
 pub type Reading = accepted(List<(Text, Int)>) | refused(Mistake)

@@ -1,7 +1,7 @@
 // Reads the commonest kind of line in a drawer, with a few vector instructions.
 //
 // That's a short line of printable ASCII, such as `brass key: 30` or `brass key:30 g`, with no
-// other spaces around its parts. Any other line, and so any mistake, is left to drawer.stet.
+// other spaces around its parts. Any other line, and so any mistake, is left to drawer_line.stet.
 import masks
 import ./bits
 import ./trinket { TrinketGrams }
