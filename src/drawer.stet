@@ -3,12 +3,12 @@ part proofs/drawer
 
 import ./drawer_line { Entry, colon_count, is_blank_line, parse_line }
 import ./mistake { Mistake }
+import ./names { Names }
 import ./quick_line
 import ./trinket { Trinket, Width }
 
-// `names` is the text that was read, with a newline put after each name, which no name can contain.
 // `grams` is the weight of it all.
-pub data Drawer { names: List<u8>, widths: Widths, trinkets: List<Trinket>, grams: Int }
+pub data Drawer { names: Names, widths: Widths, trinkets: List<Trinket>, grams: Int }
 
 // Each trinket's width, by its `name_at`.
 pub type Widths = Map<Size, Width>
@@ -64,9 +64,9 @@ pub simd fn parse(take contents: List<u8>, width_use: WidthUse = :unused) -> Dra
 
     total += entry.grams
     trinkets.push(Trinket { name_at, grams: entry.grams })
-    text[at + entry.name_end] = '\n'
+    names.mark_end(edit text, at + entry.name_end)
   }
 
   if trinkets.is_empty() { fail Mistake.no_trinkets }
-  Drawer { names: text, widths, trinkets, grams: total }
+  Drawer { names: Names(text), widths, trinkets, grams: total }
 }

@@ -9,9 +9,7 @@ type AllowedWeight = Int where 1 <= it <= 100_000
 // Returns the name and weight of each trinket.
 fn listed(contents: [u8]) -> List<(Text, Int)> {
   drawer = parse(contents)
-  drawer.trinkets.map(
-    trinket => (drawer.names[trinket.name_at..].cut('\n').0.utf8_lossy(), Int(trinket.grams))
-  )
+  drawer.trinkets.map(trinket => (Text(drawer.names.of(trinket).text()), Int(trinket.grams)))
 }
 
 fn listed_widths(contents: [u8], fallback: Width? = none) -> List<Int> {

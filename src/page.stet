@@ -5,12 +5,11 @@
 //
 // For the proofs, a page also knows which trinkets it still has to draw. It only takes the line
 // that's due, and can't be finished until nothing is.
-import masks
 import ./mobile { Arm }
+import ./names { Names }
 import ./trinket { Trinket }
 
 const margin_block = 64
-const name_block = 32
 
 // This is enough for the words and numbers of any line, and for a block that's partly overwritten.
 const line_room = 256
@@ -62,24 +61,16 @@ pub fn Page.add_text(edit self, text: Str) {
   @size = put(edit @text, @size, text)
 }
 
-pub fn Page.add_trinket(edit self, names: [u8], trinket: Trinket) {
+pub fn Page.add_trinket(edit self, names: Names, trinket: Trinket) {
   proved require @due.size > 0 and @due[0] == [trinket]
   claim @due == (old @due)[1..]
 
   @due = proof_only(@due[1..])
-  rest = names[trinket.name_at..]
-  ends = if rest.size >= name_block { masks.bitmask_x32(k => rest[k] == '\n') } else { 0 }
-  name_size = if ends != 0 { ends.trailing_zeros() } else { rest.find_or_end('\n') }
-
-  @make_room(name_size + line_room)
+  name = names.of(trinket)
+  @make_room(name.size + line_room)
   var at = put(edit @text, @size, "─ ")
-  if ends != 0 {
-    _ = put(edit @text, at, rest[..name_block])
-  } else {
-    _ = put(edit @text, at, rest[..name_size])
-  }
-
-  at = put(edit @text, at + name_size, ": ")
+  at = name.put(edit @text, at)
+  at = put(edit @text, at, ": ")
   at = put_number(edit @text, at, trinket.grams)
   @size = put(edit @text, at, " g\n")
 }

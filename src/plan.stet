@@ -1,6 +1,7 @@
 // Draws a mobile as a tree, with a line for each arm and each trinket. Each arm is drawn as soon as
 // it's designed, so neither the whole mobile nor the whole plan is ever in memory.
 import ./mobile
+import ./names { Names }
 import ./page { Page }
 import ./trinket { Trinket, weight }
 
@@ -99,12 +100,12 @@ pub fn Plan.next(edit self) -> Section? {
   Section { page: branch.page, group: @trinkets[branch.start..branch.end], grams: branch.grams }
 }
 
-pub fn Section.draw(take self, names: [u8]) -> List<u8> {
+pub fn Section.draw(take self, names: Names) -> List<u8> {
   var section = self
   section.page.reserve(section_bytes)
 
   // The names were read long ago, and perhaps on another core.
-  for trinket in section.group { names.prefetch(trinket.name_at) }
+  for trinket in section.group { names.prefetch(trinket) }
   draw_branch(edit section.page, names, edit section.group, section.grams)
   section.page.into_bytes()
 }
@@ -115,7 +116,7 @@ fn heading(count: Int, grams: Int) -> Text {
 }
 
 // The caller has begun the branch's first line.
-fn draw_branch(edit page: Page, names: [u8], edit group: [Trinket], grams: Int) {
+fn draw_branch(edit page: Page, names: Names, edit group: [Trinket], grams: Int) {
   proved require grams == weight(group), page.due.size > 0 and page.due[0] == group
   claim page.due == (old page.due)[1..]
   claim terminates

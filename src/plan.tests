@@ -86,11 +86,11 @@ test "the plan is the plain version's, however it's cut into sections" (
 
 // A vector for half of two thousand trinkets is some 60 KB, so one for each would be 120 MB.
 fn expect_little_memory(weights: [Int]) {
-  trinkets = weights.map(grams => Trinket { name_at: 0, grams })
+  parsed = drawer.parse(drawer_text(weights.map(grams => ("bead", grams))).into_bytes())
   lines = tasks.isolated(limits: tasks.Limits { memory: 1 << 20 }, () => {
-    var plan = Plan(trinkets, weights.sum()), count = 0
+    var plan = Plan(parsed.trinkets, parsed.grams), count = 0
     while plan.next() is some(section) {
-      count += section.draw("bead\n").count(byte => byte == '\n')
+      count += section.draw(parsed.names).count(byte => byte == '\n')
     }
 
     count

@@ -6,6 +6,7 @@ part proofs/sheet
 import ./distance { Fraction, fraction }
 import ./drawer { Widths, all_have_widths }
 import ./mobile
+import ./names { Names }
 import ./rod { Load, Rod, Settings }
 import ./trinket { Trinket, Width, weight }
 
@@ -117,7 +118,7 @@ fn add_branch(
   (:arm(arms.size - 1), fitted.loaded)
 }
 
-pub fn Sheet.write(self, names: [u8]) -> Text {
+pub fn Sheet.write(self, names: Names) -> Text {
   var text = ""
   for index, arm in @arms {
     text.add("Arm {index + 1}: {describe_rod(arm.rod)}\n")
@@ -137,24 +138,20 @@ fn describe_rod(fitted: Rod) -> Text {
     + "weighs {loaded.milligrams / 1000}.{(loaded.milligrams % 1000).zero_pad(3)} g"
 }
 
-fn describe_piece(piece: Piece, names: [u8]) -> Text {
+fn describe_piece(piece: Piece, names: Names) -> Text {
   match piece {
-    :trinket(trinket, width) => "{name_of(trinket, names)}: {trinket.grams} g, {width} mm"
+    :trinket(trinket, width) => "{names.of(trinket).text()}: {trinket.grams} g, {width} mm"
     :arm(index) => "arm {index + 1}"
   }
 }
 
-pub fn ArmTooLong.message(self, names: [u8]) -> Text {
+pub fn ArmTooLong.message(self, names: Names) -> Text {
   "an arm would be over {rod.longest} mm long; "
     + "it hangs {describe_group(@left, names)} opposite {describe_group(@right, names)}"
 }
 
 // The weight leaves out the rods, so that the arm can be found in the plain plan.
-fn describe_group(group: [Trinket], names: [u8]) -> Text {
-  if group is [only] { return "{name_of(only, names)} ({only.grams} g)" }
+fn describe_group(group: [Trinket], names: Names) -> Text {
+  if group is [only] { return "{names.of(only).text()} ({only.grams} g)" }
   "{group.size} trinkets ({group.sum(trinket => trinket.grams)} g)"
-}
-
-fn name_of(trinket: Trinket, names: [u8]) -> Str {
-  names[trinket.name_at..].cut('\n').0.utf8() else panic("a name isn't UTF-8")
 }
