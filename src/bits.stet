@@ -23,22 +23,6 @@ pub spec fn has_wide_bit(low: u64, high: u64, k: Int) -> Bool {
   if k < 64 { has_bit(low, k) } else { has_bit(high, k - 64) }
 }
 
-pub proof fn shifted_up(word: u64, below: u64, bits: Int) {
-  require 0 <= bits < 64
-  claim every k in 0..64 {
-    has_bit((word <<% bits) | ((below >> 1) >> (63 - bits)), k)
-      == has_wide_bit(below, word, 64 + k - bits)
-  }
-}
-
-pub proof fn shifted_down(word: u64, above: u64, bits: Int) {
-  require 0 <= bits < 64
-  claim every k in 0..64 {
-    has_bit((word >> bits) | ((above <<% 1) <<% (63 - bits)), k)
-      == has_wide_bit(word, above, k + bits)
-  }
-}
-
 pub proof fn reversed_bits(word: u64) {
   claim every k in 0..64 { has_bit(word.reverse_bits(), k) == has_bit(word, 63 - k) }
 }

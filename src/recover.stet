@@ -6,9 +6,10 @@
 // way. No more than two vectors exist at a time.
 import ./bits
 import ./handful
+import ./shift { word_bits }
 import ./short
 import ./subsets { has_total, is_share }
-import ./totals { Totals, word_bits }
+import ./totals { Totals }
 import ./trinket { Trinket, weigh, weight }
 
 // In a group of more trinkets than this, the largest share is tried before any vector is shifted.

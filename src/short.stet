@@ -6,10 +6,9 @@ part proofs/short
 
 import cpu/simd512
 import ./bits as vector { is_set }
+import ./shift { shifted_down, shifted_up, word_bits }
 import ./subsets { has_total }
 import ./trinket { Grams, Trinket, weight }
-
-const word_bits = 64
 
 // How many totals each length of vector has room for.
 pub const bits_in_16 = 16 * word_bits
@@ -95,12 +94,11 @@ pub simd fn largest_share<n>(front: [Trinket], back: [Trinket], target: Size) ->
   if in_both == 0 { return none }
   index = in_both.bit_width() - 1
   proof vector.highest_bit(in_both)
-  proof vector.highest_bit(made[n + index] & needed[index])
-  proof subsets.total_is_in_range(
-    back,
-    target - (index * word_bits + (made[n + index] & needed[index]).bit_width() - 1),
-  )
-  index * word_bits + (made[n + index] & needed[index]).bit_width() - 1
+  top_word = made[n + index] & needed[index]
+  proof vector.highest_bit(top_word)
+  largest = index * word_bits + top_word.bit_width() - 1
+  proof subsets.total_is_in_range(back, target - largest)
+  largest
 }
 
 // Returns the smallest total that the front and the back can both make, if each begins with its
@@ -161,8 +159,9 @@ pub simd fn smallest_in_both<n>(
   if in_both == 0 { return none }
   index = in_both.trailing_zeros()
   proof vector.lowest_bit(in_both)
-  proof vector.lowest_bit(front_totals[n + index] & back_totals[n + index])
-  index * word_bits + (front_totals[n + index] & back_totals[n + index]).trailing_zeros()
+  bottom_word = front_totals[n + index] & back_totals[n + index]
+  proof vector.lowest_bit(bottom_word)
+  index * word_bits + bottom_word.trailing_zeros()
 }
 
 table Direction | sign: Int {
@@ -263,16 +262,14 @@ inline fn or_shifted_up<n>(edit words: [u64; 2 * n], distance: Grams) {
     invariant every j in 0..n + block * 8 { words[j] == (old words)[j] }
     invariant every j in n + block * 8..2 * n {
       words[j]
-        == (old words)[j]
-          | ((old words)[j - whole] <<% bits)
-          | (((old words)[j - whole - 1] >> 1) >> (word_bits - 1 - bits))
+        == (old words)[j] | shifted_up((old words)[j - whole], (old words)[j - whole - 1], bits)
     }
 
     at = n + block * 8
     var row = [u64(0); 8]
     for k in 0..8 {
       (word, below) = (words[at + k - whole], words[at + k - whole - 1])
-      row[k] = words[at + k] | (word <<% bits) | ((below >> 1) >> (word_bits - 1 - bits))
+      row[k] = words[at + k] | shifted_up(word, below, bits)
     }
 
     for k in 0..8 { words[at + k] = row[k] }
@@ -280,12 +277,6 @@ inline fn or_shifted_up<n>(edit words: [u64; 2 * n], distance: Grams) {
 
   prove every bit in n * word_bits..2 * n * word_bits {
     is_set(words, bit) == (is_set(old words, bit) or is_set(old words, bit - distance))
-  } by {
-    vector.shifted_up(
-      (old words)[bit / word_bits - whole],
-      (old words)[bit / word_bits - whole - 1],
-      bits,
-    )
   }
 }
 
@@ -301,16 +292,14 @@ inline fn or_shifted_down<n>(edit words: [u64; 2 * n], distance: Grams) {
     invariant every j in block * 8..2 * n { words[j] == (old words)[j] }
     invariant every j in 0..block * 8 {
       words[j]
-        == (old words)[j]
-          | ((old words)[j + whole] >> bits)
-          | (((old words)[j + whole + 1] <<% 1) <<% (word_bits - 1 - bits))
+        == (old words)[j] | shifted_down((old words)[j + whole], (old words)[j + whole + 1], bits)
     }
 
     at = block * 8
     var row = [u64(0); 8]
     for k in 0..8 {
       (word, above) = (words[at + k + whole], words[at + k + whole + 1])
-      row[k] = words[at + k] | (word >> bits) | ((above <<% 1) <<% (word_bits - 1 - bits))
+      row[k] = words[at + k] | shifted_down(word, above, bits)
     }
 
     for k in 0..8 { words[at + k] = row[k] }
@@ -318,11 +307,5 @@ inline fn or_shifted_down<n>(edit words: [u64; 2 * n], distance: Grams) {
 
   prove every bit in 0..n * word_bits {
     is_set(words, bit) == (is_set(old words, bit) or is_set(old words, bit + distance))
-  } by {
-    vector.shifted_down(
-      (old words)[bit / word_bits + whole],
-      (old words)[bit / word_bits + whole + 1],
-      bits,
-    )
   }
 }

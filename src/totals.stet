@@ -6,10 +6,9 @@ part proofs/totals
 
 import cpu/simd512
 import ./bits as vector { is_set }
+import ./shift { shifted_down, shifted_up, word_bits }
 import ./subsets { can_make, has_total }
 import ./trinket { Grams, Trinket }
-
-pub const word_bits = 64
 
 // Only the totals from 0 to `limit` are known. The words stop early if no subset gets that far.
 pub type Totals { words: List<u64>, pub readonly limit: Int } where words.size > 0 and limit >= 0
@@ -121,8 +120,7 @@ pub fn Totals.word_from(self, start: Int) -> u64 {
 
   index = start.floor_div(word_bits)
   bits = start.floor_mod(word_bits)
-  (word, above) = (@words.get(index) else 0, @words.get(index + 1) else 0)
-  (word >> bits) | ((above <<% 1) <<% (word_bits - 1 - bits))
+  shifted_down(@words.get(index) else 0, @words.get(index + 1) else 0, bits)
 }
 
 // Returns the largest total that's at most `ceiling`. There always is one, since 0 is a total.
@@ -188,31 +186,15 @@ simd fn or_shifted(edit words: [u64], distance: Grams) {
   for i in reverse whole + 1..words.size {
     invariant every j in 0..i { words[j] == (old words)[j] }
     invariant every j in i..words.size {
-      words[j] == (old words)[j] | shifted((old words)[j - whole], (old words)[j - whole - 1], bits)
+      words[j]
+        == (old words)[j] | shifted_up((old words)[j - whole], (old words)[j - whole - 1], bits)
     }
 
-    words[i] |= shifted(words[i - whole], words[i - whole - 1], bits)
+    words[i] |= shifted_up(words[i - whole], words[i - whole - 1], bits)
   }
 
-  words[whole] |= shifted(words[0], 0, bits)
+  words[whole] |= shifted_up(words[0], 0, bits)
   prove every bit in 0..word_bits * words.size {
     is_set(words, bit) == (is_set(old words, bit) or is_set(old words, bit - distance))
-  } by {
-    at = bit / word_bits
-    if at >= whole {
-      vector.shifted_up(
-        (old words)[at - whole],
-        if at > whole { (old words)[at - whole - 1] } else { 0 },
-        bits,
-      )
-    }
   }
-}
-
-// Shifts a word up, and fills the gap from the word below it. That one moves in two steps, because
-// one shift can't be by 64.
-inline fn shifted(word: u64, below: u64, bits: Int) -> u64 {
-  require 0 <= bits < word_bits
-
-  (word <<% bits) | ((below >> 1) >> (word_bits - 1 - bits))
 }
