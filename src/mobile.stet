@@ -14,7 +14,9 @@ pub data End { grams: Grams, distance: Parts }
 // so whole numbers can give it exactly.
 pub type Parts = Int where it >= 1
 
-// The rules for an arm, in terms of the trinkets that hang from it.
+// The rules for an arm, in terms of the trinkets that hang from it. Something hangs from both ends,
+// and each end's `grams` is what really hangs there. The arm balances, with its lighter side on the
+// left, and the trinkets couldn't have been split more evenly.
 pub spec fn is_right_for(arm: Arm, group: [Trinket]) -> Bool {
   if not (0 < arm.cut < group.size) { return false }
 
@@ -48,17 +50,9 @@ pub fn hang(edit group: [Trinket], grams: Int) -> Arm {
 
   // Every trinket hangs from exactly one end, and nothing else does.
   claim is_permutation(group, old group)
-  claim 0 < result.cut < group.size
-
-  // The arm balances, and each end's `grams` is the weight of the trinkets that really hang there.
-  claim result.left.grams * result.left.distance == result.right.grams * result.right.distance
   claim result.left.grams + result.right.grams == grams
-  claim result.left.grams == weight(group[..result.cut])
-  claim result.right.grams == weight(group[result.cut..])
 
-  // The lighter side is on the left, and the trinkets couldn't have been split more evenly.
-  claim result.left.grams <= result.right.grams
-  claim no_split_is_closer(group, result.right.grams - result.left.grams)
+  claim is_right_for(result, group)
 
   (cut, lighter) = split.lighter_side_first(edit group, grams)
   prove every a: List<Trinket> {
