@@ -5,6 +5,7 @@ import ./samples { drawer_text }
 const key: (Text, Int) = ("brass key", 30)
 
 type AllowedWeight = Int where 1 <= it <= 100_000
+type ExcessWeight = Int where it > 100_000
 
 // Returns the name and weight of each trinket.
 fn listed(contents: [u8]) -> List<(Text, Int)> {
@@ -93,6 +94,10 @@ test "a trinket over 100000 g is refused, however many digits its weight has" {
   digits =
     each("100001", "99999999", "9223372036854775807", "9223372036854775808", "18446744073709551646")
   expect listed(each_spelling(digits)) fails :in_line(1, :too_heavy)
+}
+
+test "any weight over 100000 g is refused" (grams: ExcessWeight) {
+  expect listed(each_way("anvil: {grams}\n")) fails :in_line(1, :too_heavy)
 }
 
 test "a line may end with a width" {

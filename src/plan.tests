@@ -115,15 +115,10 @@ test "two thousand trinkets that can't be split in half are hung in a megabyte" 
   expect_little_memory(weights)
 }
 
-test "up to twelve trinkets of any scale are refused, or hung in a megabyte" (seed: u64) {
+test "up to twelve trinkets of any scale are hung in a megabyte" (seed: u64) {
   var rng = random.new(seed)
-  scale = 10.pow(rng.between(0, 12))
-  weights = List.filled_by(rng.between(2, 12), _ => rng.between(1, scale))
-  _ = drawer.parse(drawer_text(weights.map(grams => ("bead", grams))).into_bytes()) catch _ {
-    return
-  }
-
-  expect_little_memory(weights)
+  heaviest = 10.pow(rng.between(0, 5))
+  expect_little_memory(List.filled_by(rng.between(2, 12), _ => rng.between(1, heaviest)))
 }
 
 test "three heavy trinkets whose heaviest isn't listed first are hung in a megabyte" {
