@@ -3,11 +3,10 @@
 # rules. It goes only by the printed text, and by the weights that it put in the drawer.
 import hashlib
 import math
-import os
 import random
 import re
-import resource
-import subprocess
+
+import program
 
 ARM = re.compile(r"┬ pivot at (\d+)/(\d+) \((over 99\.9|[\d.]+)%\): (\d+) g × (\d+) = (\d+) g × (\d+)")
 PIECE = re.compile(r"─ (.+): (\d+) g")
@@ -53,29 +52,17 @@ def read_branch(lines, opening, margin):
     return left + right
 
 
-def cpu_seconds_of_children():
-    usage = resource.getrusage(resource.RUSAGE_CHILDREN)
-    return usage.ru_utime + usage.ru_stime
-
-
-# `digest` is from the plan that the first version of the program printed, which mustn't change,
-# except that it wrote 100.0% for a pivot that's over 99.9%.
+# The rules allow many plans, and `digest` pins the one that this drawer has to keep getting.
 def check(title, digest, weights):
     drawer = [(f"trinket {i}", grams) for i, grams in enumerate(weights)]
-    text = "".join(f"{name}: {grams}\n" for name, grams in drawer)
-    start = cpu_seconds_of_children()
-    plan = subprocess.check_output([os.environ["PROGRAM"]], input=text, encoding="utf-8")
-    seconds = cpu_seconds_of_children() - start
-    print(f"{title}: {seconds:.3f} s")
-    assert seconds < 2, title
+    plan = program.output(title, "".join(f"{name}: {grams}\n" for name, grams in drawer))
 
     heading, tree = plan.split("\n\n")
     assert heading.startswith(f"{len(weights)} trinkets, {sum(weights)} g in all.\n"), heading
     lines = iter(tree.splitlines())
     assert sorted(read_branch(lines, "", "")) == sorted(drawer), title
     assert next(lines, None) is None, title
-    first_version = plan.replace("(over 99.9%)", "(100.0%)")
-    assert hashlib.sha256(first_version.encode()).hexdigest()[:12] == digest, title
+    assert hashlib.sha256(plan.encode()).hexdigest()[:12] == digest, title
 
 
 rng = random.Random(1)
@@ -100,4 +87,4 @@ check("many weights and no even split", "f43ecb6da7d2", thirds + [1, 3 if sum(th
 
 # These have fewer trinkets, since this script's own search is slow on such weights.
 check("up to the heaviest weight", "a98eb7117761", [rng.randint(1, 100_000) for _ in range(299)] + [100_000])
-check("the heaviest weight and no even split", "232a808df2af", [100_000] * 199 + [1])
+check("the heaviest weight and no even split", "4ebdac8a7e1e", [100_000] * 199 + [1])

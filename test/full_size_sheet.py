@@ -4,33 +4,26 @@
 # refusal has to be for the first arm in that tree that can't be cut.
 import bisect
 import math
-import os
 import random
 import re
-import resource
-import subprocess
 from collections import namedtuple
 from fractions import Fraction
 
+import program
+
 ARM = re.compile(r"Arm (\d+): cut (\d+) mm, mark (\d+\.\d) mm \((\d+/\d+)\), weighs (\d+\.\d{3}) g")
 
-# `radius` is how far the load can really swing, and `reach` is the ticket's rounded figure. `tree`
-# lists its arms and trinkets in the plain plan's order.
+# `radius` is how far the load can really swing, and `reach` is the sheet's figure for that, which
+# is rounded up at each trinket and arm. `tree` lists its arms and trinkets in the plain plan's order.
 Load = namedtuple("Load", "grams radius reach tree")
 
 
-def run(options, drawer):
-    text = "".join(f"{name}: {grams} g, {width} mm\n" for name, grams, width in drawer)
-    before = resource.getrusage(resource.RUSAGE_CHILDREN)
-    command = [os.environ["PROGRAM"], *options]
-    result = subprocess.run(command, input=text, encoding="utf-8", capture_output=True)
-    after = resource.getrusage(resource.RUSAGE_CHILDREN)
-    assert after.ru_utime + after.ru_stime - before.ru_utime - before.ru_stime < 2, options
-    return result
+def text_of(drawer):
+    return "".join(f"{name}: {grams} g, {width} mm\n" for name, grams, width in drawer)
 
 
 def plain_tree(drawer):
-    lines = run([], drawer).stdout.split("\n\n")[1].splitlines()
+    lines = program.output("  its plain plan", text_of(drawer)).split("\n\n")[1].splitlines()
     return ["┬" if "┬" in line else line.split("─ ")[1] for line in lines]
 
 
@@ -67,12 +60,10 @@ def lengths(left, right, gap, rod, step):
 
 # Returns how many arms were rounded down.
 def check(title, drawer, gap, rod, step=None):
-    print(title)
     options = ["--build", "--gap", str(gap), "--rod", str(rod)]
-    result = run(options + (["--step", str(step)] if step else []), drawer)
+    options += ["--step", str(step)] if step else []
     step = step or 1
-    assert (result.returncode, result.stderr) == (0, ""), result.stderr
-    *lines, last = result.stdout.splitlines()
+    *lines, last = program.output(title, text_of(drawer), options).splitlines()
 
     # Hanging a load takes it off the bench, so it can't be hung twice, or before it's made.
     bench = {f"{name}: {g} g, {mm} mm": trinket_load(name, g, mm) for name, g, mm in drawer}
@@ -126,8 +117,8 @@ def arms_too_long(tree, bench, gap, rod, step):
 
 
 def check_refused(title, drawer, gap=10, rod=0, step=1):
-    print(title)
-    result = run(["--build", "--gap", str(gap), "--rod", str(rod), "--step", str(step)], drawer)
+    options = ["--build", "--gap", str(gap), "--rod", str(rod), "--step", str(step)]
+    result = program.run(title, text_of(drawer), options)
     bench = {f"{name}: {g} g": trinket_load(name, g, mm) for name, g, mm in drawer}
     loads = next(arms_too_long(iter(plain_tree(drawer)), bench, gap, rod, step))
     message = f"mobile: an arm would be over 100000 mm long; it hangs {loads}\n"
