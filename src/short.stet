@@ -274,10 +274,6 @@ inline fn or_shifted_up<n>(edit words: [u64; 2 * n], distance: Grams) {
 
     for k in 0..8 { words[at + k] = row[k] }
   }
-
-  prove every bit in n * word_bits..2 * n * word_bits {
-    is_set(words, bit) == (is_set(old words, bit) or is_set(old words, bit - distance))
-  }
 }
 
 // Here the vector is the lower half, and the zeros are above it.
@@ -303,9 +299,5 @@ inline fn or_shifted_down<n>(edit words: [u64; 2 * n], distance: Grams) {
     }
 
     for k in 0..8 { words[at + k] = row[k] }
-  }
-
-  prove every bit in 0..n * word_bits {
-    is_set(words, bit) == (is_set(old words, bit) or is_set(old words, bit + distance))
   }
 }

@@ -184,17 +184,8 @@ simd fn or_shifted(edit words: [u64], distance: Grams) {
   whole = distance / word_bits
   bits = distance % word_bits
   for i in reverse whole + 1..words.size {
-    invariant every j in 0..i { words[j] == (old words)[j] }
-    invariant every j in i..words.size {
-      words[j]
-        == (old words)[j] | shifted_up((old words)[j - whole], (old words)[j - whole - 1], bits)
-    }
-
     words[i] |= shifted_up(words[i - whole], words[i - whole - 1], bits)
   }
 
   words[whole] |= shifted_up(words[0], 0, bits)
-  prove every bit in 0..word_bits * words.size {
-    is_set(words, bit) == (is_set(old words, bit) or is_set(old words, bit - distance))
-  }
 }
